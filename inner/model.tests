@@ -1,0 +1,32 @@
+// Slow, plain versions of the spec's rules, for the other tests to compare with.
+
+// A pattern written out in full, in which none is a wildcard.
+pub type Written = List<u8?>
+
+// Matches a symbol at a time, and tries every length for each wildcard.
+pub fn plainly_matches(written: [u8?], key: [u8]) -> Bool {
+  [first, ..] = written else return key.is_empty()
+  rest = written[1..]
+  if first is some(symbol) {
+    return key.first() == symbol and plainly_matches(rest, key[1..])
+  }
+
+  plainly_matches(rest, key) or (not key.is_empty() and plainly_matches(written, key[1..]))
+}
+
+pub fn stars_as_wildcards(text: [u8]) -> Written {
+  text.map(symbol => if symbol == '*' { none } else { some(symbol) })
+}
+
+// Returns every sequence of these symbols, up to the given size.
+pub fn all_words(alphabet: [u8], max_size: Size) -> List<List<u8>> {
+  var words: List<List<u8>> = [[]], next = 0
+  while next < words.size and words[next].size < max_size {
+    for symbol in alphabet { words.push(words[next] + [symbol]) }
+    next += 1
+  }
+
+  words
+}
+
+expect all_words("ab", 3).size == 15

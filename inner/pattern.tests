@@ -1,0 +1,39 @@
+import ./model
+
+fn is_match(pattern: Str, key: Str) -> Bool { Pattern<u8>.parse(pattern, '*').matches(key) }
+
+test is_match {
+  "", ""          => true
+  "", "a"         => false
+  "*", ""         => true
+  "ab", "ab"      => true
+  "ab", "abab"    => false
+  "ab*", "abc"    => true
+  "*bc", "abc"    => true
+  "a**c", "ac"    => true
+  "*b*a*", "ab"   => false
+  "*aab*", "aaab" => true
+}
+
+test "pieces don't share symbols" {
+  expect not is_match("ab*ba", "aba") and is_match("ab*ba", "abba")
+  expect not is_match("ab*b*", "ab") and not is_match("*a*ab", "ab")
+  expect not is_match("*aa*aa*", "aaa") and is_match("*aa*aa*", "aaaa")
+}
+
+test "a star in a piece is only a star" {
+  pattern = Pattern<u8>.of_pieces(["2*", "3"])
+  expect pattern.matches("2*13") and not pattern.matches("213")
+  expect Pattern<u8>.parse("2*%3", '%') == pattern
+}
+
+test "every small pattern agrees with the plain matcher on every small key" {
+  keys = model.all_words("ab", 6)
+  for text in model.all_words("ab*", 6) {
+    pattern = Pattern<u8>.parse(text, '*')
+    written = model.stars_as_wildcards(text)
+    for key in keys {
+      expect pattern.matches(key) == model.plainly_matches(written, key)
+    }
+  }
+}
