@@ -1,0 +1,159 @@
+// A list in which inserting, removing or finding an item takes logarithmic time.
+//
+// It's an AVL tree whose leaves are short runs of items. Each branch knows its size, so items are
+// addressed by position, and the number of items between two search results is a subtraction.
+
+pub type Rope<T: Plain> { root: Node<T>, leaf_limit: LeafLimit }
+
+// The most items that a leaf holds. Tests pass a small one, to get a deep tree from a few items.
+pub type LeafLimit = Size where it >= 1
+
+const default_leaf_limit = 128
+
+type Node<T: Plain> = leaf(List<T>) | branch(Box<Branch<T>>)
+
+// `pivot` is a copy of the first item on the right, so that a search needn't go down to it.
+type Branch<T: Plain> { left: Node<T>, right: Node<T>, pivot: T, size: Size, height: Size }
+
+pub fn Rope.new(leaf_limit: LeafLimit = default_leaf_limit) -> Rope<T> {
+  Rope { root: :leaf([]), leaf_limit }
+}
+
+pub fn Rope.size(self) -> Size { @root.size() }
+
+// Returns the number of items that pass the test. Those have to come before all that don't.
+pub fn Rope.partition_point(self, passes: fn(T) -> Bool) -> Size {
+  var node: read Node<T> = @root, skipped: Size = 0
+  loop {
+    match node {
+      :leaf(items) => return skipped + items.partition_point(passes)
+      :branch(branch) => if passes(branch.pivot) {
+        skipped += branch.left.size()
+        node = branch.right
+      } else {
+        node = branch.left
+      }
+    }
+  }
+}
+
+// Returns the items from `start` up to, but not including, `end`.
+pub fn Rope.range(self, start: Size, end: Size) -> List<T> {
+  require start <= end <= @size()
+
+  var items = List<T>()
+  @root.add_range(start, end, edit items)
+  items
+}
+
+pub fn Rope.insert(edit self, at: Size, item: T) {
+  require at <= @size()
+
+  @root.insert(at, item, @leaf_limit)
+}
+
+fn Node.size(self) -> Size {
+  match self {
+    :leaf(items) => items.size
+    :branch(branch) => branch.size
+  }
+}
+
+fn Node.height(self) -> Size {
+  match self {
+    :leaf(_) => 0
+    :branch(branch) => branch.height
+  }
+}
+
+fn Node.add_range(self, start: Size, end: Size, edit out: List<T>) {
+  match self {
+    :leaf(items) => out.extend(items[start..end])
+    :branch(branch) => {
+      middle = branch.left.size()
+      if start < middle { branch.left.add_range(start, min(end, middle), edit out) }
+      if end > middle {
+        branch.right.add_range(max(start, middle) - middle, end - middle, edit out)
+      }
+    }
+  }
+}
+
+fn Node.insert(edit self, at: Size, item: T, leaf_limit: LeafLimit) {
+  match edit self {
+    :leaf(items) => {
+      items.insert(at, item)
+      if items.size > leaf_limit { self = halved(items) }
+    }
+    :branch(branch) => {
+      // An item that falls between the two sides goes left, so that the pivot stays first.
+      middle = branch.left.size()
+      if at <= middle {
+        branch.left.insert(at, item, leaf_limit)
+      } else {
+        branch.right.insert(at - middle, item, leaf_limit)
+      }
+
+      branch.size += 1
+      @rebalance()
+    }
+  }
+}
+
+// Returns a branch with half of the items on each side. Both halves are copied, so that neither
+// keeps the spare room of the list that grew too long.
+fn halved<T: Plain>(items: [T]) -> Node<T> {
+  middle = items.size / 2
+  joined(:leaf(items[..middle].list()), items[middle], :leaf(items[middle..].list()))
+}
+
+// Restores a branch's balance and height, after the height of one side has changed by at most one.
+fn Node.rebalance(edit self) {
+  :branch(branch) = edit self else return
+  left_height = branch.left.height()
+  right_height = branch.right.height()
+  if left_height > right_height + 1 {
+    self = rotated_right(replace(edit self, :leaf([])))
+  } else if right_height > left_height + 1 {
+    self = rotated_left(replace(edit self, :leaf([])))
+  } else {
+    branch.height = max(left_height, right_height) + 1
+  }
+}
+
+// Balances a branch whose left side is too tall.
+fn rotated_right<T: Plain>(take node: Node<T>) -> Node<T> {
+  (left, pivot, right) = sides(node)
+  (outer, left_pivot, inner) = sides(left)
+  if outer.height() >= inner.height() {
+    return joined(outer, left_pivot, joined(inner, pivot, right))
+  }
+
+  (inner_left, inner_pivot, inner_right) = sides(inner)
+  joined(joined(outer, left_pivot, inner_left), inner_pivot, joined(inner_right, pivot, right))
+}
+
+// Balances a branch whose right side is too tall.
+fn rotated_left<T: Plain>(take node: Node<T>) -> Node<T> {
+  (left, pivot, right) = sides(node)
+  (inner, right_pivot, outer) = sides(right)
+  if outer.height() >= inner.height() {
+    return joined(joined(left, pivot, inner), right_pivot, outer)
+  }
+
+  (inner_left, inner_pivot, inner_right) = sides(inner)
+  joined(joined(left, pivot, inner_left), inner_pivot, joined(inner_right, right_pivot, outer))
+}
+
+fn joined<T: Plain>(take left: Node<T>, pivot: T, take right: Node<T>) -> Node<T> {
+  size = left.size() + right.size()
+  height = max(left.height(), right.height()) + 1
+  :branch(Box.of(Branch { left, right, pivot, size, height }))
+}
+
+// Takes a branch apart, undoing `joined`.
+fn sides<T: Plain>(take node: Node<T>) -> (Node<T>, T, Node<T>) {
+  :branch(branch) = take node else panic("only a branch is tall enough to rotate")
+  Branch { left, right, pivot, .. } = take branch.value
+  (left, pivot, right)
+}

@@ -1,0 +1,51 @@
+fn Node.expect_sound(self, leaf_limit: Size) {
+  match self {
+    :leaf(items) => expect items.size <= leaf_limit
+    :branch(branch) => {
+      left = branch.left
+      right = branch.right
+      expect branch.size == left.size() + right.size()
+      expect branch.height == max(left.height(), right.height()) + 1
+      expect (left.height() - right.height()).abs() <= 1
+      left.expect_sound(leaf_limit)
+      right.expect_sound(leaf_limit)
+    }
+  }
+}
+
+type Step = insert(u8)
+
+test "it behaves like a sorted List" (steps: List<Step>) {
+  leaf_limit = each(1, 2, 5)
+  var rope = Rope<u8>.new(leaf_limit), model = List<u8>()
+  for step in steps {
+    match step {
+      :insert(value) => {
+        at = rope.partition_point(item => item < value)
+        expect at == model.count(item => item < value)
+        rope.insert(at, value)
+        model.insert(at, value)
+      }
+    }
+
+    expect rope.range(0, rope.size()) == model
+    rope.root.expect_sound(leaf_limit)
+  }
+}
+
+test "every range is read correctly" {
+  var rope = Rope<Int>.new(3)
+  for n in 0..30 { rope.insert(n, n) }
+  for end in 0..=30 {
+    for start in 0..=end {
+      expect rope.range(start, end) == List.filled_by(end - start, i => start + i)
+    }
+  }
+}
+
+test "it stays balanced wherever the items go" {
+  percent = each(0, 30, 50, 100)
+  var rope = Rope<Int>.new(2)
+  for n in 0..2000 { rope.insert(n * percent / 100, n) }
+  rope.root.expect_sound(2)
+}
