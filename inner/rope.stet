@@ -37,6 +37,12 @@ pub fn Rope.partition_point(self, passes: fn(T) -> Bool) -> Size {
   }
 }
 
+pub fn Rope.get(self, at: Size) -> T {
+  require at < @size()
+
+  @root.get(at)
+}
+
 // Returns the items from `start` up to, but not including, `end`.
 pub fn Rope.range(self, start: Size, end: Size) -> List<T> {
   require start <= end <= @size()
@@ -52,6 +58,12 @@ pub fn Rope.insert(edit self, at: Size, item: T) {
   @root.insert(at, item, @leaf_limit)
 }
 
+pub fn Rope.remove(edit self, at: Size) {
+  require at < @size()
+
+  @root.remove(at, @leaf_limit)
+}
+
 fn Node.size(self) -> Size {
   match self {
     :leaf(items) => items.size
@@ -63,6 +75,16 @@ fn Node.height(self) -> Size {
   match self {
     :leaf(_) => 0
     :branch(branch) => branch.height
+  }
+}
+
+fn Node.get(self, at: Size) -> T {
+  match self {
+    :leaf(items) => items[at]
+    :branch(branch) => {
+      middle = branch.left.size()
+      if at < middle { branch.left.get(at) } else { branch.right.get(at - middle) }
+    }
   }
 }
 
@@ -105,6 +127,38 @@ fn Node.insert(edit self, at: Size, item: T, leaf_limit: LeafLimit) {
 fn halved<T: Plain>(items: [T]) -> Node<T> {
   middle = items.size / 2
   joined(:leaf(items[..middle].list()), items[middle], :leaf(items[middle..].list()))
+}
+
+fn Node.remove(edit self, at: Size, leaf_limit: LeafLimit) {
+  match edit self {
+    :leaf(items) => _ = items.remove(at)
+    :branch(branch) => {
+      middle = branch.left.size()
+      if at < middle {
+        branch.left.remove(at, leaf_limit)
+      } else {
+        branch.right.remove(at - middle, leaf_limit)
+        if at == middle and branch.right.size() > 0 { branch.pivot = branch.right.get(0) }
+      }
+
+      branch.size -= 1
+      @shrink(leaf_limit)
+      @rebalance()
+    }
+  }
+}
+
+// Gives up a branch that's no longer needed, because one side is empty or both are short leaves.
+// Leaves are only merged at half of the limit, so that the next insert doesn't split them again.
+fn Node.shrink(edit self, leaf_limit: LeafLimit) {
+  :branch(branch) = edit self else return
+  if branch.left.size() == 0 {
+    self = replace(edit branch.right, :leaf([]))
+  } else if branch.right.size() == 0 {
+    self = replace(edit branch.left, :leaf([]))
+  } else if branch.size <= leaf_limit / 2 {
+    if branch.left is :leaf(left) and branch.right is :leaf(right) { self = :leaf(left + right) }
+  }
 }
 
 // Restores a branch's balance and height, after the height of one side has changed by at most one.

@@ -1,4 +1,4 @@
-fn Node.expect_sound(self, leaf_limit: Size) {
+fn Node.expect_sound<T: Plain + Equal>(self, leaf_limit: Size) {
   match self {
     :leaf(items) => expect items.size <= leaf_limit
     :branch(branch) => {
@@ -7,13 +7,14 @@ fn Node.expect_sound(self, leaf_limit: Size) {
       expect branch.size == left.size() + right.size()
       expect branch.height == max(left.height(), right.height()) + 1
       expect (left.height() - right.height()).abs() <= 1
+      expect left.size() > 0 and branch.pivot == right.get(0)
       left.expect_sound(leaf_limit)
       right.expect_sound(leaf_limit)
     }
   }
 }
 
-type Step = insert(u8)
+type Step = insert(u8) | remove(u8)
 
 test "it behaves like a sorted List" (steps: List<Step>) {
   leaf_limit = each(1, 2, 5)
@@ -25,6 +26,11 @@ test "it behaves like a sorted List" (steps: List<Step>) {
         expect at == model.count(item => item < value)
         rope.insert(at, value)
         model.insert(at, value)
+      }
+      :remove(pick) => if not model.is_empty() {
+        at = Int(pick) % model.size
+        expect rope.get(at) == model.remove(at)
+        rope.remove(at)
       }
     }
 
@@ -43,9 +49,25 @@ test "every range is read correctly" {
   }
 }
 
-test "it stays balanced wherever the items go" {
+test "it stays balanced wherever items come and go" {
   percent = each(0, 30, 50, 100)
   var rope = Rope<Int>.new(2)
   for n in 0..2000 { rope.insert(n * percent / 100, n) }
   rope.root.expect_sound(2)
+  for n in reverse 0..2000 {
+    rope.remove(n * (100 - percent) / 100)
+    if n % 50 == 0 { rope.root.expect_sound(2) }
+  }
+
+  expect rope.size() == 0 and rope.root.height() == 0
+}
+
+test "thinning it out merges its leaves" {
+  var rope = Rope<Int>.new(16)
+  for n in 0..512 { rope.insert(n, n) }
+  for n in reverse 0..512 {
+    if n % 64 != 0 { rope.remove(n) }
+  }
+
+  expect rope.root is :leaf(items) and items == [0, 64, 128, 192, 256, 320, 384, 448]
 }
