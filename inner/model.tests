@@ -30,3 +30,15 @@ pub fn all_words(alphabet: [u8], max_size: Size) -> List<List<u8>> {
 }
 
 expect all_words("ab", 3).size == 15
+
+// Generated keys are short and have few symbols, so that they often overlap. The least and greatest
+// bytes are among them, since those are what an index might be tempted to reserve.
+pub table Letter | byte: u8 {
+  least          | 0
+  star           | '*'
+  greatest       | 255
+}
+
+pub type Word = List<Letter> where it.size <= 5
+
+pub fn spelled(word: [Letter]) -> List<u8> { word.map(letter => letter.byte) }

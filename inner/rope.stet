@@ -8,7 +8,7 @@ pub type Rope<T: Plain> { root: Node<T>, leaf_limit: LeafLimit }
 // The most items that a leaf holds. Tests pass a small one, to get a deep tree from a few items.
 pub type LeafLimit = Size where it >= 1
 
-const default_leaf_limit = 128
+pub const default_leaf_limit = 128
 
 type Node<T: Plain> = leaf(List<T>) | branch(Box<Branch<T>>)
 
