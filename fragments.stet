@@ -2,8 +2,9 @@
 
 pub module
 
-import ./inner/index { Index }
+import ./inner/index { Index, Slot }
 import ./inner/pattern
+import ./inner/search
 
 // Literal pieces with wildcards between them. Make one with `Pattern.parse` or `Pattern.of_pieces`.
 pub type Pattern<S: Equal + Copy + Owned> = pattern.Pattern<S>
@@ -15,6 +16,9 @@ pub type FragmentMap<S: Key + Ordered + Copy + Owned, V: Owned> {
   index: Index<S>,
   values: List<V?>,  // Each value is at its key's slot.
 }
+
+// A key that a search found, and its value. Both are borrowed from the map.
+pub data Entry<S, V> { key: [S], value: read V }
 
 pub fn FragmentMap.new() -> FragmentMap<S, V> { FragmentMap { index: Index.new(), values: [] } }
 
@@ -43,4 +47,34 @@ pub fn FragmentMap.remove(edit self, key: [S]) -> ignorable V? {
   slot = try @index.find(key)
   @index.remove(slot)
   @values[slot].take()
+}
+
+// Returns the entries whose keys match the pattern. Like every search, it lists each key once, in
+// ascending order.
+pub fn FragmentMap.matching(self, wanted: Pattern<S>) -> List<Entry<S, V>> {
+  from self
+
+  search.matching_slots(@index, wanted).map(slot => @entry(slot))
+}
+
+// Returns the entries whose keys start with `beginning`.
+pub fn FragmentMap.starting_with(self, beginning: [S]) -> List<Entry<S, V>> {
+  from self
+
+  @matching(Pattern.of_pieces([beginning, []]))
+}
+
+// Returns the entries whose keys end with `ending`.
+pub fn FragmentMap.ending_with(self, ending: [S]) -> List<Entry<S, V>> {
+  from self
+
+  @matching(Pattern.of_pieces([[], ending]))
+}
+
+// Returns every entry, in ascending order of key.
+pub fn FragmentMap.entries(self) -> List<Entry<S, V>> { @starting_with([]) }
+
+fn FragmentMap.entry(self, slot: Slot) -> Entry<S, V> {
+  some(value) = @values[slot] else panic("every key has a value")
+  Entry { key: @index.key(slot), value }
 }

@@ -1,7 +1,7 @@
 // A set of keys, with an ordered index of every rotation of each.
 
 import ./rope { LeafLimit, Rope }
-import ./rotation { Rotation }
+import ./rotation { Prefix, Rotation }
 
 // The number that a key has for as long as it's in the index. A later key may reuse it.
 pub type Slot = Size
@@ -56,6 +56,26 @@ pub fn Index.remove(edit self, slot: Slot) {
 
   @keys[slot] = none
   @vacant.push(slot)
+}
+
+// The positions of some neighboring cuts.
+pub type Span { start: Size, end: Size } where start <= end
+
+// Returns the span of the rotations that start with a prefix.
+pub fn Index.span(self, prefix: Prefix<S>) -> Span {
+  least = prefix.least()
+  start = position_of(@keys, @cuts, least)
+  end = @cuts.partition_point(cut => {
+    turned = rotation_at(@keys, cut)
+    turned.starts_with(prefix) or turned.precedes(least)
+  })
+
+  Span { start, end }
+}
+
+// Returns the slot of each rotation in a span, so a key is there once for each that it has.
+pub fn Index.slots(self, span: Span) -> List<Slot> {
+  @cuts.range(span.start, span.end).map(cut => cut.slot)
 }
 
 // Returns where a rotation is among the cuts, or where it would go.

@@ -17,3 +17,25 @@ pub fn Rotation.of(key: [S], offset: Size) -> Rotation<S> {
 pub fn Rotation.precedes<S: Ordered>(self, other: Rotation<S>) -> Bool {
   if @tail == other.tail { @head < other.head } else { @tail < other.tail }
 }
+
+// What a rotation may start with. The rotations that do are next to each other in the order.
+//
+// `inside` is a piece that doesn't reach the seam. `across` is an ending, the seam and then a
+// beginning, which is the pattern beginning*ending turned until its wildcard is last. The two lie
+// on opposite sides of the cut, so they can't share a symbol.
+pub type Prefix<S> = inside([S]) | across(ending: [S], beginning: [S])
+
+pub fn Rotation.starts_with<S: Equal>(self, prefix: Prefix<S>) -> Bool {
+  match prefix {
+    :inside(piece) => @tail.starts_with(piece)
+    :across(ending, beginning) => @tail == ending and @head.starts_with(beginning)
+  }
+}
+
+// Returns the earliest rotation that could start with the prefix.
+pub fn Prefix.least(self) -> Rotation<S> {
+  match self {
+    :inside(piece) => Rotation { tail: piece, head: [] }
+    :across(ending, beginning) => Rotation { tail: ending, head: beginning }
+  }
+}
