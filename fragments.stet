@@ -71,6 +71,13 @@ pub fn FragmentMap.ending_with(self, ending: [S]) -> List<Entry<S, V>> {
   @matching(Pattern.of_pieces([[], ending]))
 }
 
+// Returns the entries whose keys have `fragment` anywhere in them, including at either end.
+pub fn FragmentMap.containing(self, fragment: [S]) -> List<Entry<S, V>> {
+  from self
+
+  @matching(Pattern.of_pieces([[], fragment, []]))
+}
+
 // Returns every entry, in ascending order of key.
 pub fn FragmentMap.entries(self) -> List<Entry<S, V>> { @starting_with([]) }
 

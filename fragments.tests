@@ -40,6 +40,67 @@ test "a beginning and an ending can't claim the same symbols" {
   expect like(map, "a*a") == "aba ababa abba"
 }
 
+test "a key is listed once, however often the fragment repeats in it" {
+  map = catalog(["banana", "bandana", "cab", "x", "y", "z"])
+  expect listed(map.containing("an")) == "banana bandana"
+  expect listed(map.containing("ana")) == "banana bandana"
+  expect listed(map.containing("a")) == "banana bandana cab"
+  expect like(map, "*ana*ana*") == "" and like(map, "*an*an*") == "banana bandana"
+}
+
+test "a fragment doesn't wrap from a key's end to its beginning" {
+  map = catalog(["abc", "x", "y"])
+  expect map.containing("ca").is_empty() and map.containing("abca").is_empty()
+  expect listed(map.containing("abc")) == "abc"
+}
+
+test "a removed key isn't found, even when another takes its slot" {
+  var map = catalog(["gull", "hawk", "owl"])
+  map.remove("gull")
+  map.put("tern", 9)
+  expect map.containing("ul").is_empty() and map.starting_with("g").is_empty()
+  expect listed(map.ending_with("l")) == "owl" and listed(map.containing("er")) == "tern"
+}
+
+test "every byte can be in a key and be searched for" {
+  var map = FragmentMap<u8, Int>.new()
+  for n in 0..256 { map.put([u8(n), u8(n)], n) }
+  for n in 0..256 {
+    symbol = [u8(n)]
+    both_ends = map.matching(Pattern.of_pieces([symbol, symbol]))
+    for found in [
+      map.starting_with(symbol),
+      map.ending_with(symbol),
+      map.containing(symbol),
+      both_ends,
+    ] {
+      expect found.map(entry => copy entry.value) == [n]
+    }
+  }
+}
+
+data Stop { line: Int, name: Text }
+Stop is Ordered
+
+unique type Ticket { number: Int }
+
+test "symbols can be of any ordered type, and values needn't be copyable" {
+  harbor = Stop { line: 1, name: "Harbor" }
+  mill = Stop { line: -2, name: "Mill" }
+  var routes = FragmentMap<Stop, Ticket>.new()
+  _ = routes.put([harbor, mill, harbor], Ticket { number: 1 })
+  _ = routes.put([mill, harbor], Ticket { number: 2 })
+  expect routes.ending_with([harbor]).map(entry => entry.value.number) == [2, 1]
+  expect routes.containing([harbor, mill]).map(entry => entry.value.number) == [1]
+}
+
+test "a copy of a map doesn't change with the original" {
+  var map = catalog(["ab", "cb"])
+  before = map
+  map.remove("ab")
+  expect listed(before.ending_with("b")) == "ab cb" and listed(map.ending_with("b")) == "cb"
+}
+
 test "the empty key is a key like any other" {
   var map = catalog(["", "a"])
   expect map.starting_with("").size == 2 and map.ending_with("").size == 2
@@ -86,5 +147,23 @@ test "it behaves like a Map that's searched from end to end" (steps: List<Step>)
 
     expect map.size() == plain.size
     for key, value in plain { expect map.get(key) == value }
+  }
+}
+
+test "every small pattern finds what the plain matcher does, before and after removals" {
+  var map = FragmentMap<u8, u8>.new(), plain = Map<List<u8>, u8>()
+  keys = model.all_words("abc", 4)
+  for at, key in keys {
+    map.put(key, u8(at))
+    plain[key] = u8(at)
+  }
+
+  step = each(1, 2, 7)
+  for at, key in keys {
+    if at % step != 0 { expect map.remove(key) == plain.swap_remove(key) }
+  }
+
+  for text in model.all_words("ab*", 6) {
+    expect_plain_results(map, plain, text.split('*').map(piece => piece.list()))
   }
 }

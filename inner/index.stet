@@ -61,6 +61,8 @@ pub fn Index.remove(edit self, slot: Slot) {
 // The positions of some neighboring cuts.
 pub type Span { start: Size, end: Size } where start <= end
 
+pub fn Span.size(self) -> Size { @end - @start }
+
 // Returns the span of the rotations that start with a prefix.
 pub fn Index.span(self, prefix: Prefix<S>) -> Span {
   least = prefix.least()

@@ -18,5 +18,20 @@ fn candidates<S: Ordered + Copy + Owned>(keys: Index<S>, pieces: [List<S>]) -> L
     return if keys.find(pieces[0]) is some(slot) { [slot] } else { [] }
   }
 
-  keys.slots(keys.span(:across(pieces[last], pieces[0])))
+  // The two ends are one piece, once the pattern has been turned.
+  ends = keys.span(:across(pieces[last], pieces[0]))
+  var rarest = ends
+  for at in 1..last {
+    span = keys.span(:inside(pieces[at]))
+    if span.size() < rarest.size() { rarest = span }
+  }
+
+  // A key has its ends once, but it may have a middle piece many times.
+  var slots = keys.slots(rarest)
+  if rarest.size() < ends.size() {
+    slots.sort()
+    slots.dedup()
+  }
+
+  slots
 }
