@@ -1,0 +1,53 @@
+// Times a catalog of a million part codes, and compares each search with a scan of every key.
+
+import fragments { FragmentMap, Pattern }
+import random
+
+const part_count = 1_000_000
+const families = ["BOLT", "NUT", "PIPE", "VALVE", "WASHER"]
+const finishes = ["BR", "GV", "SS", "ZN"]
+const patterns = ["VALVE-4217*", "*999-ZN", "NUT-77*5-SS", "*31415*", "PIPE*2718*-*BR", "*-SS"]
+
+fn main() {
+  var rng = random.new(1)
+  codes = List.filled_by(part_count, n => {
+    family = families[rng.below(families.size)]
+    "{family}-{(n * 7919 % part_count).zero_pad(6)}-{finishes[rng.below(finishes.size)]}"
+  })
+
+  var catalog = FragmentMap<u8, Int>.new()
+  time_each("put", codes, code => catalog.put(code, 1) is none)
+  time_each("get", codes, code => catalog.get(code) == 1)
+  for text in patterns { time_search(catalog, codes, text) }
+  time_each("remove", codes, code => catalog.remove(code) == 1)
+
+  time_long_key("random", List.filled_by(1_000_000, _ => u8(rng.below(256))))
+  time_long_key("repeated", List.filled(100_000, u8('a')))
+}
+
+fn time_each(name: Str, codes: [Text], works: fn(Str) -> Bool) {
+  start = Clock.monotonic()
+  if not codes.all(code => works(code)) { panic("a call gave the wrong answer") }
+  Console.print(
+    "{name}: {(Clock.monotonic() - start).micros() * 1000 / codes.size} ns for each key"
+  )
+}
+
+fn time_search(catalog: FragmentMap<u8, Int>, codes: [Text], text: Str) {
+  pattern = Pattern<u8>.parse(text, '*')
+  start = Clock.monotonic()
+  found = catalog.matching(pattern).size
+  searched = Clock.monotonic()
+  if found != codes.count(code => pattern.matches(code)) { panic("the search and the scan differ") }
+  Console.print(
+    "{text}: {found} keys in {searched - start}, and {Clock.monotonic() - searched} to scan"
+  )
+}
+
+fn time_long_key(kind: Str, key: [u8]) {
+  var map = FragmentMap<u8, Int>.new()
+  start = Clock.monotonic()
+  map.put(key, 1)
+  if map.containing(key[10..20]).size != 1 or map.remove(key) != 1 { panic("a long key was lost") }
+  Console.print("put, find and remove {key.size} {kind} bytes: {Clock.monotonic() - start}")
+}
