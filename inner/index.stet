@@ -47,10 +47,9 @@ pub fn Index.add(edit self, key: [S]) -> Slot {
 
 // Removes the key that's in a slot, and all of its rotations.
 pub fn Index.remove(edit self, slot: Slot) {
-  // Two different cuts never spell the same rotation, so each search lands on this key's own cut.
   key = key_in(@keys, slot)
   for offset in 0..key.size + 1 {
-    at = position_of(@keys, @cuts, Rotation.of(key, offset))
+    at = position_of_cut(@keys, @cuts, Cut { slot, offset })
     @cuts.remove(at)
   }
 
@@ -83,6 +82,13 @@ pub fn Index.slots(self, span: Span) -> List<Slot> {
 // Returns where a rotation is among the cuts, or where it would go.
 fn position_of<S: Ordered>(keys: Keys<S>, cuts: Rope<Cut>, wanted: Rotation<S>) -> Size {
   cuts.partition_point(cut => rotation_at(keys, cut).precedes(wanted))
+}
+
+// Returns where a stored cut is. No other cut spells the same rotation, so the search lands on it.
+fn position_of_cut<S: Ordered>(keys: Keys<S>, cuts: Rope<Cut>, own: Cut) -> Size {
+  // Comparing the rotation with itself would read the whole key, for each of the key's offsets.
+  wanted = rotation_at(keys, own)
+  cuts.partition_point(cut => cut != own and rotation_at(keys, cut).precedes(wanted))
 }
 
 fn rotation_at<S>(keys: Keys<S>, cut: Cut) -> Rotation<S> {
