@@ -2,6 +2,8 @@
 //
 // A pattern keeps only the pieces between its wildcards, so it has no need for a special symbol.
 
+part proofs/pattern
+
 // Literal pieces, with a wildcard between each piece and the next. A wildcard stands for any run of
 // symbols, even an empty one. So `a*b*` has the pieces "a", "b" and "".
 pub type Pattern<S: Equal + Copy + Owned> { pub readonly pieces: List<List<S>> }
@@ -11,6 +13,7 @@ pub type Pattern<S: Equal + Copy + Owned> { pub readonly pieces: List<List<S>> }
 // in a piece stands for itself. Begin or end with an empty piece to leave that end open.
 pub fn Pattern.of_pieces(pieces: [[S]]) -> Pattern<S> {
   require pieces.size > 0
+  claim result.pieces == pieces
 
   Pattern { pieces: pieces.map(piece => piece.list()) }
 }
@@ -18,27 +21,55 @@ pub fn Pattern.of_pieces(pieces: [[S]]) -> Pattern<S> {
 // Returns the pattern in which each `wildcard` among the symbols is a wildcard. To search for that
 // symbol itself, choose another wildcard or use `of_pieces`.
 pub fn Pattern.parse(symbols: [S], wildcard: S) -> Pattern<S> {
+  claim result.pieces == symbols.split_where(symbol => symbol == wildcard)
+
   Pattern.of_pieces(symbols.split_where(symbol => symbol == wildcard))
 }
 
 // Returns true if the pattern matches the whole of `symbols`.
 pub fn Pattern.matches(self, symbols: [S]) -> Bool {
+  claim result == fits(@pieces, symbols)
+
   last = @pieces.size - 1
   if last == 0 { return symbols == @pieces[0] }
 
   // Each piece takes the earliest place that it can, which leaves the most room for the others.
   var rest = symbols.strip_prefix(@pieces[0]) else return false
-  for at in 1..last { rest = after_first(rest, @pieces[at]) else return false }
+  for at in 1..last {
+    invariant fits(@pieces, symbols) == fits_after_gap(@pieces[at..], rest)
+
+    proof earliest_is_best(@pieces[at..], rest)
+    rest = after_first(rest, @pieces[at]) else return false
+  }
+
+  proof last_piece_is_an_ending(@pieces[last..], rest)
   rest.ends_with(@pieces[last])
 }
 
 // Returns what follows the first occurrence of `piece`, or none if it doesn't occur.
 fn after_first<S: Equal>(symbols: [S], piece: [S]) -> [S]? {
   from symbols
+  claim if result is some(rest) {
+    start = symbols.size - rest.size - piece.size
+    is_first_at(symbols, piece, start) and rest == symbols[start + piece.size..]
+  } else {
+    every start in 0..=symbols.size { not occurs_at(symbols, piece, start) }
+  }
 
   for start in 0..symbols.size - piece.size + 1 {
     if symbols[start..].starts_with(piece) { return symbols[start + piece.size..] }
   }
 
   none
+}
+
+// What it means to match: the symbols are the pieces in order, with any run between each two.
+pub spec fn fits<S: Exact + Equal>(pieces: [List<S>], symbols: [S]) -> Bool {
+  if pieces.size <= 1 { return pieces.size == 1 and symbols == pieces[0] }
+  occurs_at(symbols, pieces[0], 0)
+    and any start in pieces[0].size..=symbols.size { fits(pieces[1..], symbols[start..]) }
+}
+
+pub spec fn occurs_at<S: Exact + Equal>(symbols: [S], piece: [S], start: Int) -> Bool {
+  0 <= start <= symbols.size - piece.size and symbols[start..start + piece.size] == piece
 }

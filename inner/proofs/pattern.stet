@@ -1,0 +1,57 @@
+// Why it's safe for each piece to take the earliest place that it can.
+
+part of pattern
+
+// Whether the symbols match a wildcard that's followed by these pieces.
+spec fn fits_after_gap<S: Exact + Equal>(pieces: [List<S>], symbols: [S]) -> Bool {
+  any start in 0..=symbols.size { fits(pieces, symbols[start..]) }
+}
+
+spec fn is_first_at<S: Exact + Equal>(symbols: [S], piece: [S], start: Int) -> Bool {
+  occurs_at(symbols, piece, start)
+    and every earlier in 0..start { not occurs_at(symbols, piece, earlier) }
+}
+
+proof fn earliest_is_best<S: Exact + Equal>(pieces: [List<S>], symbols: [S]) {
+  require pieces.size >= 2
+  claim if fits_after_gap(pieces, symbols) {
+    any start in 0..=symbols.size { occurs_at(symbols, pieces[0], start) }
+  }
+
+  claim every start in 0..=symbols.size {
+    if is_first_at(symbols, pieces[0], start) {
+      fits_after_gap(pieces, symbols)
+        == fits_after_gap(pieces[1..], symbols[start + pieces[0].size..])
+    }
+  }
+
+  prove every start in 0..=symbols.size {
+    every other in 0..=symbols.size {
+      if is_first_at(symbols, pieces[0], start) and fits(pieces, symbols[other..]) {
+        fits_after_gap(pieces[1..], symbols[start + pieces[0].size..])
+      }
+    }
+  } by {
+    prove occurs_at(symbols, pieces[0], other)
+    prove every next in pieces[0].size..=symbols.size - other {
+      if fits(pieces[1..], symbols[other..][next..]) {
+        fits_after_gap(pieces[1..], symbols[start + pieces[0].size..])
+      }
+    } by {
+      gap_can_grow(pieces[1..], symbols, start + pieces[0].size, other + next)
+    }
+  }
+}
+
+proof fn gap_can_grow<S: Exact + Equal>(pieces: [List<S>], symbols: [S], early: Int, late: Int) {
+  require 0 <= early <= late <= symbols.size, fits(pieces, symbols[late..])
+  claim fits_after_gap(pieces, symbols[early..])
+
+  prove symbols[early..][late - early..] == symbols[late..]
+}
+
+proof fn last_piece_is_an_ending<S: Exact + Equal>(pieces: [List<S>], symbols: [S]) {
+  require pieces.size == 1
+  claim fits_after_gap(pieces, symbols)
+    == occurs_at(symbols, pieces[0], symbols.size - pieces[0].size)
+}
