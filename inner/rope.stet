@@ -156,7 +156,9 @@ fn Node.shrink(edit self, leaf_limit: LeafLimit) {
     self = replace(edit branch.right, :leaf([]))
   } else if branch.right.size() == 0 {
     self = replace(edit branch.left, :leaf([]))
-  } else if branch.size <= leaf_limit / 2 {
+  } else if branch.size <= leaf_limit / 2 and branch.height == 1 {
+    // The height is still the one from before the removal. If a side has only just become a leaf,
+    // merging would lower this node by two levels, and `rebalance` can only make up for one.
     if branch.left is :leaf(left) and branch.right is :leaf(right) { self = :leaf(left + right) }
   }
 }

@@ -71,3 +71,12 @@ test "thinning it out merges its leaves" {
 
   expect rope.root is :leaf(items) and items == [0, 64, 128, 192, 256, 320, 384, 448]
 }
+
+// A rotation can put two short leaves under one branch, so this shape isn't ruled out.
+test "one removal doesn't merge two levels, which rebalancing couldn't make up for" {
+  var node = joined(:leaf([0]), 1, joined(:leaf([1]), 2, :leaf([2, 3])))
+  expect node.height() == 2
+  node.remove(1, leaf_limit: 6)
+  expect node.height() == 1
+  node.expect_sound(6)
+}
