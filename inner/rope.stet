@@ -3,28 +3,45 @@
 // It's an AVL tree whose leaves are short runs of items. Each branch knows its size, so items are
 // addressed by position, and the number of items between two search results is a subtraction.
 
-pub type Rope<T: Plain> { root: Node<T>, leaf_limit: LeafLimit }
+pub type Rope<T: Plain + Equal> { root: Node<T>, leaf_limit: LeafLimit }
+  claim @root.is_sound()
 
 // The most items that a leaf holds. Tests pass a small one, to get a deep tree from a few items.
 pub type LeafLimit = Size where it >= 1
 
 pub const default_leaf_limit = 128
 
-type Node<T: Plain> = leaf(List<T>) | branch(Box<Branch<T>>)
+type Node<T: Plain + Equal> = leaf(List<T>) | branch(Box<Branch<T>>)
 
 // `pivot` is a copy of the first item on the right, so that a search needn't go down to it.
-type Branch<T: Plain> { left: Node<T>, right: Node<T>, pivot: T, size: Size, height: Size }
+type Branch<T: Plain + Equal> { left: Node<T>, right: Node<T>, pivot: T, size: Size, height: Size }
 
 pub fn Rope.new(leaf_limit: LeafLimit = default_leaf_limit) -> Rope<T> {
+  claim result.items().is_empty()
+
   Rope { root: :leaf([]), leaf_limit }
 }
 
-pub fn Rope.size(self) -> Size { @root.size() }
+pub fn Rope.size(self) -> Size {
+  claim result == @items().size
+
+  @root.size()
+}
 
 // Returns the number of items that pass the test. Those have to come before all that don't.
 pub fn Rope.partition_point(self, passes: fn(T) -> Bool) -> Size {
+  claim result <= @items().size
+  claim if result > 0 and passes(@items()[result - 1]) returns passed { passed }
+  claim if result < @items().size and passes(@items()[result]) returns passed { not passed }
+
   var node: read Node<T> = @root, skipped: Size = 0
   loop {
+    spec end = skipped + node.size()
+
+    invariant node.is_sound() and end <= @items().size and node.items() == @items()[skipped..end]
+    invariant skipped == 0 or (skipped < end and passes(@items()[skipped]))
+    invariant end == @items().size or not passes(@items()[end])
+
     match node {
       :leaf(items) => return skipped + items.partition_point(passes)
       :branch(branch) => if passes(branch.pivot) {
@@ -39,6 +56,7 @@ pub fn Rope.partition_point(self, passes: fn(T) -> Bool) -> Size {
 
 pub fn Rope.get(self, at: Size) -> T {
   require at < @size()
+  claim result == @items()[at]
 
   @root.get(at)
 }
@@ -46,6 +64,7 @@ pub fn Rope.get(self, at: Size) -> T {
 // Returns the items from `start` up to, but not including, `end`.
 pub fn Rope.range(self, start: Size, end: Size) -> List<T> {
   require start <= end <= @size()
+  claim result == @items()[start..end]
 
   var items = List<T>()
   @root.add_range(start, end, edit items)
@@ -54,12 +73,14 @@ pub fn Rope.range(self, start: Size, end: Size) -> List<T> {
 
 pub fn Rope.insert(edit self, at: Size, item: T) {
   require at <= @size()
+  claim @items() == (old self).items()[..at] + [item] + (old self).items()[at..]
 
   @root.insert(at, item, @leaf_limit)
 }
 
 pub fn Rope.remove(edit self, at: Size) {
   require at < @size()
+  claim @items() == (old self).items().without(at)
 
   @root.remove(at, @leaf_limit)
 }
@@ -79,6 +100,9 @@ fn Node.height(self) -> Size {
 }
 
 fn Node.get(self, at: Size) -> T {
+  proved require @is_sound() and at < @size()
+  claim result == @items()[at]
+
   match self {
     :leaf(items) => items[at]
     :branch(branch) => {
@@ -89,6 +113,9 @@ fn Node.get(self, at: Size) -> T {
 }
 
 fn Node.add_range(self, start: Size, end: Size, edit out: List<T>) {
+  proved require @is_sound() and start <= end <= @size()
+  claim out == old out + @items()[start..end]
+
   match self {
     :leaf(items) => out.extend(items[start..end])
     :branch(branch) => {
@@ -102,6 +129,10 @@ fn Node.add_range(self, start: Size, end: Size, edit out: List<T>) {
 }
 
 fn Node.insert(edit self, at: Size, item: T, leaf_limit: LeafLimit) {
+  proved require @is_sound() and at <= @size()
+  claim @is_sound() and @items() == (old self).items()[..at] + [item] + (old self).items()[at..]
+  claim (old self).height() <= @height() <= (old self).height() + 1
+
   match edit self {
     :leaf(items) => {
       items.insert(at, item)
@@ -124,12 +155,16 @@ fn Node.insert(edit self, at: Size, item: T, leaf_limit: LeafLimit) {
 
 // Returns a branch with half of the items on each side. Both halves are copied, so that neither
 // keeps the spare room of the list that grew too long.
-fn halved<T: Plain>(items: [T]) -> Node<T> {
+fn halved<T: Plain + Equal>(items: [T]) -> Node<T> {
   middle = items.size / 2
   joined(:leaf(items[..middle].list()), items[middle], :leaf(items[middle..].list()))
 }
 
 fn Node.remove(edit self, at: Size, leaf_limit: LeafLimit) {
+  proved require @is_sound() and at < @size()
+  claim @is_sound() and @items() == (old self).items().without(at)
+  claim (old self).height() - 1 <= @height() <= (old self).height()
+
   match edit self {
     :leaf(items) => _ = items.remove(at)
     :branch(branch) => {
@@ -165,6 +200,11 @@ fn Node.shrink(edit self, leaf_limit: LeafLimit) {
 
 // Restores a branch's balance and height, after the height of one side has changed by at most one.
 fn Node.rebalance(edit self) {
+  proved require @is_nearly_sound()
+  claim @is_sound() and @items() == (old self).items()
+  claim (old self).true_height() - 1 <= @height() <= (old self).true_height()
+  claim if (old self).lean().abs() <= 1 { @height() == (old self).true_height() }
+
   :branch(branch) = edit self else return
   left_height = branch.left.height()
   right_height = branch.right.height()
@@ -178,7 +218,11 @@ fn Node.rebalance(edit self) {
 }
 
 // Balances a branch whose left side is too tall.
-fn rotated_right<T: Plain>(take node: Node<T>) -> Node<T> {
+fn rotated_right<T: Plain + Equal>(take node: Node<T>) -> Node<T> {
+  proved require node.is_nearly_sound() and node.lean() == -2
+  claim result.is_sound() and result.items() == (old node).items()
+  claim (old node).true_height() - 1 <= result.height() <= (old node).true_height()
+
   (left, pivot, right) = sides(node)
   (outer, left_pivot, inner) = sides(left)
   if outer.height() >= inner.height() {
@@ -190,7 +234,11 @@ fn rotated_right<T: Plain>(take node: Node<T>) -> Node<T> {
 }
 
 // Balances a branch whose right side is too tall.
-fn rotated_left<T: Plain>(take node: Node<T>) -> Node<T> {
+fn rotated_left<T: Plain + Equal>(take node: Node<T>) -> Node<T> {
+  proved require node.is_nearly_sound() and node.lean() == 2
+  claim result.is_sound() and result.items() == (old node).items()
+  claim (old node).true_height() - 1 <= result.height() <= (old node).true_height()
+
   (left, pivot, right) = sides(node)
   (inner, right_pivot, outer) = sides(right)
   if outer.height() >= inner.height() {
@@ -201,15 +249,65 @@ fn rotated_left<T: Plain>(take node: Node<T>) -> Node<T> {
   joined(joined(left, pivot, inner_left), inner_pivot, joined(inner_right, right_pivot, outer))
 }
 
-fn joined<T: Plain>(take left: Node<T>, pivot: T, take right: Node<T>) -> Node<T> {
+fn joined<T: Plain + Equal>(take left: Node<T>, pivot: T, take right: Node<T>) -> Node<T> {
   size = left.size() + right.size()
   height = max(left.height(), right.height()) + 1
   :branch(Box.of(Branch { left, right, pivot, size, height }))
 }
 
 // Takes a branch apart, undoing `joined`.
-fn sides<T: Plain>(take node: Node<T>) -> (Node<T>, T, Node<T>) {
+fn sides<T: Plain + Equal>(take node: Node<T>) -> (Node<T>, T, Node<T>) {
   :branch(branch) = take node else panic("only a branch is tall enough to rotate")
   Branch { left, right, pivot, .. } = take branch.value
   (left, pivot, right)
+}
+
+// The list that the rope stands for.
+pub spec fn Rope.items(self) -> [T] { @root.items() }
+
+spec fn Node.items(self) -> [T] {
+  match self {
+    :leaf(items) => items
+    :branch(branch) => branch.left.items() + branch.right.items()
+  }
+}
+
+// Every branch is balanced, has items on both sides, and has the right size, pivot and height.
+spec fn Node.is_sound(self) -> Bool {
+  claim if result { @size() == @items().size }
+
+  match self {
+    :leaf(_) => true
+    :branch(branch) => branch.left.is_sound()
+      and branch.right.is_sound()
+      and branch.describes_its_sides()
+      and @lean().abs() <= 1
+      and @height() == @true_height()
+  }
+}
+
+// As a branch is just after one side has changed: its height may be stale, and it may lean by two.
+spec fn Node.is_nearly_sound(self) -> Bool {
+  match self {
+    :leaf(_) => true
+    :branch(branch) => branch.left.is_sound()
+      and branch.right.is_sound()
+      and branch.describes_its_sides()
+      and @lean().abs() <= 2
+  }
+}
+
+spec fn Branch.describes_its_sides(self) -> Bool {
+  left = @left.items()
+  right = @right.items()
+  left.size > 0 and right.size > 0 and @size == left.size + right.size and @pivot == right[0]
+}
+
+// How much taller the right side is than the left.
+spec fn Node.lean(self) -> Int {
+  if self is :branch(branch) { branch.right.height() - branch.left.height() } else { 0 }
+}
+
+spec fn Node.true_height(self) -> Int {
+  if self is :branch(branch) { max(branch.left.height(), branch.right.height()) + 1 } else { 0 }
 }
