@@ -1,5 +1,7 @@
 // A set of keys, with an ordered index of every rotation of each.
 
+part proofs/index
+
 import ./rope { LeafLimit, Rope }
 import ./rotation { Prefix, Rotation }
 
@@ -11,11 +13,17 @@ data Cut { slot: Slot, offset: Size }
 
 type Keys<S> = List<List<S>?>
 
-// `cuts` has a cut for each offset of each key, from 0 to the key's size, in the order of their
-// rotations. `vacant` lists the slots that have no key.
 pub type Index<S: Ordered + Copy + Owned> { keys: Keys<S>, vacant: List<Slot>, cuts: Rope<Cut> }
+  // There's a cut for each offset of each key, from 0 to the key's size, and there are no others.
+  claim every cut: Cut { @cuts.items().has(cut) == is_in_a_key(@keys, cut) }
+  claim is_in_order(@keys, @cuts.items())
+  // A vacant slot has no key, and is listed once.
+  claim every slot in @vacant { slot < @keys.size and @keys[slot] is none }
+  claim @vacant.all_distinct(slot => slot)
 
 pub fn Index.new(leaf_limit: LeafLimit = rope.default_leaf_limit) -> Index<S> {
+  claim result.size() == 0 and result.slot_count() == 0
+
   Index { keys: [], vacant: [], cuts: Rope.new(leaf_limit) }
 }
 
@@ -25,7 +33,18 @@ pub fn Index.size(self) -> Size { @keys.size - @vacant.size }
 pub fn Index.key(self, slot: Slot) -> [S] { key_in(@keys, slot) }
 
 pub fn Index.find(self, key: [S]) -> Slot? {
+  claim if result is some(slot) { @holds(slot, key) }
+  claim every slot: Slot {
+    if @holds(slot, key) { result == slot }
+  }
+
   at = position_of(@keys, @cuts, Rotation.of(key, key.size))
+  prove every slot: Slot {
+    if @holds(slot, key) { @cuts.items().get(at) == Cut { slot, offset: key.size } }
+  } by {
+    is_at_its_position(@keys, @cuts, at, Cut { slot, offset: key.size })
+  }
+
   if at == @cuts.size() { return none }
   slot = @cuts.get(at).slot
   if @key(slot) == key { slot } else { none }
@@ -34,11 +53,24 @@ pub fn Index.find(self, key: [S]) -> Slot? {
 // Adds a key that isn't in the index. Its slot is a vacant one, or else the next that's never been
 // used.
 pub fn Index.add(edit self, key: [S]) -> Slot {
+  proved require every slot: Slot { not @holds(slot, key) }
+  claim @holds(result, key) and not (old self).is_used(result)
+  claim @differs_only_at(result, old self) and @size() == (old self).size() + 1
+  claim result <= (old self).slot_count()
+    and @slot_count() == max((old self).slot_count(), result + 1)
+
   slot = @vacant.pop() else @keys.size
   if slot == @keys.size { @keys.push(none) }
   @keys[slot] = key.list()
   for offset in 0..key.size + 1 {
+    invariant is_in_order(@keys, @cuts.items())
+    invariant every cut: Cut {
+      @cuts.items().has(cut)
+        == (is_in_a_key(@keys, cut) and (cut.slot != slot or cut.offset < offset))
+    }
+
     at = position_of(@keys, @cuts, Rotation.of(key, offset))
+    proof insert_keeps_order(@keys, @cuts, at, Cut { slot, offset })
     @cuts.insert(at, Cut { slot, offset })
   }
 
@@ -47,8 +79,18 @@ pub fn Index.add(edit self, key: [S]) -> Slot {
 
 // Removes the key that's in a slot, and all of its rotations.
 pub fn Index.remove(edit self, slot: Slot) {
+  proved require @is_used(slot)
+  claim not @is_used(slot) and @slot_count() == (old self).slot_count()
+  claim @differs_only_at(slot, old self) and @size() == (old self).size() - 1
+
   key = key_in(@keys, slot)
   for offset in 0..key.size + 1 {
+    invariant is_in_order(@keys, @cuts.items())
+    invariant every cut: Cut {
+      @cuts.items().has(cut)
+        == (is_in_a_key(@keys, cut) and (cut.slot != slot or cut.offset >= offset))
+    }
+
     at = position_of_cut(@keys, @cuts, Cut { slot, offset })
     @cuts.remove(at)
   }
@@ -81,20 +123,68 @@ pub fn Index.slots(self, span: Span) -> List<Slot> {
 
 // Returns where a rotation is among the cuts, or where it would go.
 fn position_of<S: Ordered>(keys: Keys<S>, cuts: Rope<Cut>, wanted: Rotation<S>) -> Size {
+  proved require is_in_order(keys, cuts.items())
+  claim result <= cuts.items().size
+  claim every at, cut in cuts.items() { (at < result) == spelled(keys, cut).precedes(wanted) }
+
   cuts.partition_point(cut => rotation_at(keys, cut).precedes(wanted))
 }
 
 // Returns where a stored cut is. No other cut spells the same rotation, so the search lands on it.
 fn position_of_cut<S: Ordered>(keys: Keys<S>, cuts: Rope<Cut>, own: Cut) -> Size {
+  proved require is_in_order(keys, cuts.items()) and cuts.items().has(own)
+  claim cuts.items().get(result) == own
+
   // Comparing the rotation with itself would read the whole key, for each of the key's offsets.
   wanted = rotation_at(keys, own)
   cuts.partition_point(cut => cut != own and rotation_at(keys, cut).precedes(wanted))
 }
 
-fn rotation_at<S>(keys: Keys<S>, cut: Cut) -> Rotation<S> {
+fn rotation_at<S: Ordered>(keys: Keys<S>, cut: Cut) -> Rotation<S> {
+  claim result == spelled(keys, cut)
+
   Rotation.of(key_in(keys, cut.slot), cut.offset)
 }
 
 fn key_in<S>(keys: Keys<S>, slot: Slot) -> [S] {
   if keys[slot] is some(key) { key } else { panic("only a slot that has a key is looked up") }
+}
+
+// The number of slots, whether they're used or vacant.
+pub spec fn Index.slot_count(self) -> Int { @keys.size }
+
+pub spec fn Index.is_used(self, slot: Int) -> Bool {
+  0 <= slot < @keys.size and @keys[slot] is not none
+}
+
+pub spec fn Index.holds(self, slot: Int, key: [S]) -> Bool {
+  @is_used(slot) and stored_key(@keys, slot) == key
+}
+
+pub spec fn Index.differs_only_at(self, slot: Int, before: Index<S>) -> Bool {
+  every other: Slot {
+    other == slot
+      or (@is_used(other) == before.is_used(other)
+        and stored_key(@keys, other) == stored_key(before.keys, other))
+  }
+}
+
+spec fn stored_key<S>(keys: Keys<S>, slot: Int) -> [S] {
+  if 0 <= slot < keys.size and keys[slot] is some(key) { key } else { [] }
+}
+
+spec fn is_in_a_key<S>(keys: Keys<S>, cut: Cut) -> Bool {
+  cut.slot < keys.size and keys[cut.slot] is some(key) and cut.offset <= key.size
+}
+
+spec fn spelled<S>(keys: Keys<S>, cut: Cut) -> Rotation<S> {
+  key = stored_key(keys, cut.slot)
+  Rotation.of(key, min(cut.offset, key.size))
+}
+
+// The cuts are all in keys, and their rotations strictly ascend.
+spec fn is_in_order<S: Ordered>(keys: Keys<S>, cuts: [Cut]) -> Bool {
+  (every cut in cuts { is_in_a_key(keys, cut) }) and every j in 0..cuts.size {
+    every i in 0..j { spelled(keys, cuts[i]).precedes(spelled(keys, cuts[j])) }
+  }
 }
