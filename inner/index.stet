@@ -99,13 +99,28 @@ pub fn Index.remove(edit self, slot: Slot) {
   @vacant.push(slot)
 }
 
-// The positions of some neighboring cuts.
-pub type Span { start: Size, end: Size } where start <= end
+// Returns the number of rotations that start with a prefix, without visiting them.
+pub fn Index.count(self, prefix: Prefix<S>) -> Size {
+  (start, end) = @span(prefix)
+  end - start
+}
 
-pub fn Span.size(self) -> Size { @end - @start }
+// Returns the slots of the keys that have a rotation that starts with a prefix, each once.
+pub fn Index.slots(self, prefix: Prefix<S>) -> List<Slot> {
+  (start, end) = @span(prefix)
+  var slots = @cuts.range(start, end).map(cut => cut.slot)
 
-// Returns the span of the rotations that start with a prefix.
-pub fn Index.span(self, prefix: Prefix<S>) -> Span {
+  // A key has its ends once, but it may have a piece many times.
+  if prefix is :inside(_) {
+    slots.sort()
+    slots.dedup()
+  }
+
+  slots
+}
+
+// Returns where the cuts whose rotations start with a prefix begin and end.
+fn Index.span(self, prefix: Prefix<S>) -> (Size, Size) {
   least = prefix.least()
   start = position_of(@keys, @cuts, least)
   end = @cuts.partition_point(cut => {
@@ -113,12 +128,7 @@ pub fn Index.span(self, prefix: Prefix<S>) -> Span {
     turned.starts_with(prefix) or turned.precedes(least)
   })
 
-  Span { start, end }
-}
-
-// Returns the slot of each rotation in a span, so a key is there once for each that it has.
-pub fn Index.slots(self, span: Span) -> List<Slot> {
-  @cuts.range(span.start, span.end).map(cut => cut.slot)
+  (start, end)
 }
 
 // Returns where a rotation is among the cuts, or where it would go.
