@@ -30,7 +30,11 @@ pub fn Index.new(leaf_limit: LeafLimit = rope.default_leaf_limit) -> Index<S> {
 // Returns the number of keys.
 pub fn Index.size(self) -> Size { @keys.size - @vacant.size }
 
-pub fn Index.key(self, slot: Slot) -> [S] { key_in(@keys, slot) }
+pub fn Index.key(self, slot: Slot) -> [S] {
+  claim @is_used(slot) and result == @key_at(slot)
+
+  key_in(@keys, slot)
+}
 
 pub fn Index.find(self, key: [S]) -> Slot? {
   claim if result is some(slot) { @holds(slot, key) }
@@ -101,14 +105,23 @@ pub fn Index.remove(edit self, slot: Slot) {
 
 // Returns the number of rotations that start with a prefix, without visiting them.
 pub fn Index.count(self, prefix: Prefix<S>) -> Size {
+  claim result == @occurrences(prefix)
+
   (start, end) = @span(prefix)
   end - start
 }
 
 // Returns the slots of the keys that have a rotation that starts with a prefix, each once.
 pub fn Index.slots(self, prefix: Prefix<S>) -> List<Slot> {
+  claim every slot: Slot {
+    result.has(slot) == (@is_used(slot) and prefix.is_found_in(@key_at(slot)))
+  }
+
+  claim result.all_distinct(slot => slot) and result.size <= @occurrences(prefix)
+
   (start, end) = @span(prefix)
   var slots = @cuts.range(start, end).map(cut => cut.slot)
+  proof run_has_the_right_keys(self, prefix, start, end, slots)
 
   // A key has its ends once, but it may have a piece many times.
   if prefix is :inside(_) {
@@ -121,6 +134,9 @@ pub fn Index.slots(self, prefix: Prefix<S>) -> List<Slot> {
 
 // Returns where the cuts whose rotations start with a prefix begin and end.
 fn Index.span(self, prefix: Prefix<S>) -> (Size, Size) {
+  claim is_run_of(@keys, @cuts.items(), prefix, result.0, result.1)
+  claim result.1 - result.0 == @occurrences(prefix)
+
   least = prefix.least()
   start = position_of(@keys, @cuts, least)
   end = @cuts.partition_point(cut => {
@@ -128,6 +144,7 @@ fn Index.span(self, prefix: Prefix<S>) -> (Size, Size) {
     turned.starts_with(prefix) or turned.precedes(least)
   })
 
+  proof count_of_one_run(@keys, @cuts, prefix, start, end)
   (start, end)
 }
 
@@ -167,15 +184,21 @@ pub spec fn Index.is_used(self, slot: Int) -> Bool {
   0 <= slot < @keys.size and @keys[slot] is not none
 }
 
+pub spec fn Index.key_at(self, slot: Int) -> [S] { stored_key(@keys, slot) }
+
+// The number of rotations that start with a prefix.
+pub spec fn Index.occurrences(self, prefix: Prefix<S>) -> Int {
+  @cuts.items().count(cut => spelled(@keys, cut).starts_with(prefix))
+}
+
 pub spec fn Index.holds(self, slot: Int, key: [S]) -> Bool {
-  @is_used(slot) and stored_key(@keys, slot) == key
+  @is_used(slot) and @key_at(slot) == key
 }
 
 pub spec fn Index.differs_only_at(self, slot: Int, before: Index<S>) -> Bool {
   every other: Slot {
     other == slot
-      or (@is_used(other) == before.is_used(other)
-        and stored_key(@keys, other) == stored_key(before.keys, other))
+      or (@is_used(other) == before.is_used(other) and @key_at(other) == before.key_at(other))
   }
 }
 

@@ -39,3 +39,8 @@ pub fn Prefix.least(self) -> Rotation<S> {
     :across(ending, beginning) => Rotation { tail: ending, head: beginning }
   }
 }
+
+// Whether some rotation of the key starts with this prefix.
+pub spec fn Prefix.is_found_in<S: Equal>(self, key: [S]) -> Bool {
+  any offset in 0..=key.size { Rotation.of(key, offset).starts_with(self) }
+}

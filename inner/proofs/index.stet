@@ -20,3 +20,76 @@ proof fn is_at_its_position<S: Ordered>(keys: Keys<S>, cuts: Rope<Cut>, at: Int,
 
   claim all.get(at) == own
 }
+
+// Whether the cuts from `start` up to `end` are exactly those whose rotations start with the
+// prefix.
+spec fn is_run_of<S: Ordered>(
+  keys: Keys<S>,
+  cuts: [Cut],
+  prefix: Prefix<S>,
+  start: Int,
+  end: Int,
+) -> Bool {
+  0 <= start <= end <= cuts.size and every at, cut in cuts {
+    (start <= at < end) == spelled(keys, cut).starts_with(prefix)
+  }
+}
+
+proof fn count_of_one_run<S: Ordered>(
+  keys: Keys<S>,
+  cuts: Rope<Cut>,
+  prefix: Prefix<S>,
+  start: Int,
+  end: Int,
+) {
+  spec all = cuts.items()
+
+  require is_run_of(keys, all, prefix, start, end)
+
+  claim all.count(cut => spelled(keys, cut).starts_with(prefix)) == end - start
+
+  prove all[..start].count(cut => spelled(keys, cut).starts_with(prefix)) == 0
+  prove all[start..end].count(cut => spelled(keys, cut).starts_with(prefix)) == end - start
+  prove all[end..].count(cut => spelled(keys, cut).starts_with(prefix)) == 0
+  prove all == all[..start] + all[start..end] + all[end..]
+}
+
+proof fn run_has_the_right_keys<S: Ordered + Copy + Owned>(
+  index: Index<S>,
+  prefix: Prefix<S>,
+  start: Int,
+  end: Int,
+  slots: [Slot],
+) {
+  spec all = index.cuts.items()
+
+  require is_run_of(index.keys, all, prefix, start, end)
+  require slots.size == end - start, every i, slot in slots { slot == all[start + i].slot }
+
+  claim every slot in slots {
+    index.is_used(slot) and prefix.is_found_in(index.key_at(slot))
+  }
+
+  claim every slot: Slot {
+    if index.is_used(slot) and prefix.is_found_in(index.key_at(slot)) { slots.has(slot) }
+  }
+
+  claim if prefix is :across(_, _) { slots.all_distinct(slot => slot) }
+
+  prove every i, slot in slots {
+    index.is_used(slot) and prefix.is_found_in(index.key_at(slot))
+  } by {
+    prove Rotation.of(index.key_at(slot), all[start + i].offset).starts_with(prefix)
+  }
+
+  prove every slot: Slot {
+    every offset in 0..=index.key_at(slot).size {
+      if index.is_used(slot) and Rotation.of(index.key_at(slot), offset).starts_with(prefix) {
+        slots.has(slot)
+      }
+    }
+  } by {
+    prove all.has(Cut { slot, offset })
+    if all.find(Cut { slot, offset }) is some(at) { prove slots[at - start] == slot }
+  }
+}
