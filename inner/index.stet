@@ -132,6 +132,16 @@ pub fn Index.slots(self, prefix: Prefix<S>) -> List<Slot> {
   slots
 }
 
+pub fn Index.sort_by_key(self, edit slots: [Slot]) {
+  proved require every slot in slots { @is_used(slot) }
+  claim is_permutation(slots, old slots)
+  claim every j in 0..slots.size {
+    every i in 0..j { @key_at(slots[i]) <= @key_at(slots[j]) }
+  }
+
+  slots.sort_by(slot => key_in(@keys, slot))
+}
+
 // Returns where the cuts whose rotations start with a prefix begin and end.
 fn Index.span(self, prefix: Prefix<S>) -> (Size, Size) {
   claim is_run_of(@keys, @cuts.items(), prefix, result.0, result.1)

@@ -73,3 +73,7 @@ pub spec fn fits<S: Exact + Equal>(pieces: [List<S>], symbols: [S]) -> Bool {
 pub spec fn occurs_at<S: Exact + Equal>(symbols: [S], piece: [S], start: Int) -> Bool {
   0 <= start <= symbols.size - piece.size and symbols[start..start + piece.size] == piece
 }
+
+pub spec fn occurs_in<S: Exact + Equal>(symbols: [S], piece: [S]) -> Bool {
+  any start in 0..=symbols.size { occurs_at(symbols, piece, start) }
+}

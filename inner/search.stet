@@ -1,21 +1,56 @@
 // Answers a pattern from the index.
 
+part proofs/search
+
 import ./index { Index, Slot }
-import ./pattern { Pattern }
-import ./rotation { Prefix }
+import ./pattern { Pattern, fits }
+import ./rotation { Prefix, Rotation }
 
 // Returns the slots of the keys that match, each once, in ascending order of key.
 pub fn matching_slots<S: Ordered + Copy + Owned>(keys: Index<S>, wanted: Pattern<S>) -> List<Slot> {
+  claim every slot: Slot { result.has(slot) == is_match(keys, slot, wanted.pieces) }
+  claim every j in 0..result.size {
+    every i in 0..j { keys.key_at(result[i]) < keys.key_at(result[j]) }
+  }
+
   var slots = candidates(keys, wanted.pieces)
   slots.retain(slot => wanted.matches(keys.key(slot)))
-  slots.sort_by(slot => keys.key(slot))
+  keys.sort_by_key(edit slots)
+  prove every j in 0..slots.size {
+    every i in 0..j { keys.key_at(slots[i]) != keys.key_at(slots[j]) }
+  } by {
+    index.keys_are_distinct(keys, slots[i], slots[j])
+  }
+
   slots
 }
 
 // Returns slots that include those of all the matching keys, with none of them twice.
 fn candidates<S: Ordered + Copy + Owned>(keys: Index<S>, pieces: [List<S>]) -> List<Slot> {
-  if pieces.size > 1 { return keys.slots(rarest_prefix(keys, pieces)) }
-  if keys.find(pieces[0]) is some(slot) { [slot] } else { [] }
+  require pieces.size > 0
+  claim every slot: Slot {
+    if is_match(keys, slot, pieces) { result.has(slot) }
+  }
+
+  claim (every slot in result { keys.is_used(slot) }) and result.all_distinct(slot => slot)
+  claim if pieces.size > 1 {
+    is_at_most_any_count(result.size, keys, pieces)
+  } else {
+    result.size <= 1
+  }
+
+  if pieces.size == 1 {
+    return if keys.find(pieces[0]) is some(slot) { [slot] } else { [] }
+  }
+
+  rarest = rarest_prefix(keys, pieces)
+  prove every slot: Slot {
+    if is_match(keys, slot, pieces) { rarest.is_found_in(keys.key_at(slot)) }
+  } by {
+    match_has_the_prefix(pieces, rarest, keys.key_at(slot))
+  }
+
+  keys.slots(rarest)
 }
 
 // Returns the prefix for whichever of a pattern's pieces the fewest rotations start with. The two
@@ -23,15 +58,41 @@ fn candidates<S: Ordered + Copy + Owned>(keys: Index<S>, pieces: [List<S>]) -> L
 fn rarest_prefix<S: Ordered + Copy + Owned>(keys: Index<S>, pieces: [List<S>]) -> Prefix<S> {
   from pieces
   require pieces.size > 1
+  claim is_a_piece(result, pieces) and is_at_most_any_count(keys.occurrences(result), keys, pieces)
 
   last = pieces.size - 1
   var rarest: Prefix<S> = :across(pieces[last], pieces[0])
   if last == 1 { return rarest }
   var fewest = keys.count(rarest)
   for at in 1..last {
+    invariant is_a_piece(rarest, pieces) and fewest == keys.occurrences(rarest)
+    invariant fewest <= keys.occurrences(:across(pieces[last], pieces[0]))
+    invariant every done in 1..at { fewest <= keys.occurrences(:inside(pieces[done])) }
+
     count = keys.count(:inside(pieces[at]))
     if count < fewest { (rarest, fewest) = (:inside(pieces[at]), count) }
   }
 
   rarest
+}
+
+pub spec fn is_match<S: Ordered + Copy + Owned>(
+  keys: Index<S>,
+  slot: Slot,
+  pieces: [List<S>],
+) -> Bool {
+  keys.is_used(slot) and fits(pieces, keys.key_at(slot))
+}
+
+// Whether the number is no more than how often the pattern's ends, or any of its middle pieces,
+// occur.
+spec fn is_at_most_any_count<S: Ordered + Copy + Owned>(
+  number: Int,
+  keys: Index<S>,
+  pieces: [List<S>],
+) -> Bool {
+  last = pieces.size - 1
+  last > 0
+    and number <= keys.occurrences(:across(pieces[last], pieces[0]))
+    and every at in 1..last { number <= keys.occurrences(:inside(pieces[at])) }
 }

@@ -93,3 +93,11 @@ proof fn run_has_the_right_keys<S: Ordered + Copy + Owned>(
     if all.find(Cut { slot, offset }) is some(at) { prove slots[at - start] == slot }
   }
 }
+
+pub proof fn keys_are_distinct<S: Ordered + Copy + Owned>(index: Index<S>, a: Slot, b: Slot) {
+  require index.is_used(a), index.is_used(b), a != b
+  claim index.key_at(a) != index.key_at(b)
+
+  prove index.cuts.items().has(Cut { slot: a, offset: 0 })
+  prove index.cuts.items().has(Cut { slot: b, offset: 0 })
+}

@@ -55,3 +55,40 @@ proof fn last_piece_is_an_ending<S: Exact + Equal>(pieces: [List<S>], symbols: [
   claim fits_after_gap(pieces, symbols)
     == occurs_at(symbols, pieces[0], symbols.size - pieces[0].size)
 }
+
+// Whether the symbols have the pattern's two ends and all of its pieces, and room for them side by
+// side.
+pub spec fn has_every_piece<S: Exact + Equal>(pieces: [List<S>], symbols: [S]) -> Bool {
+  if pieces.size == 0 { return false }
+  ending = pieces[pieces.size - 1]
+  occurs_at(symbols, pieces[0], 0)
+    and occurs_at(symbols, ending, symbols.size - ending.size)
+    and (pieces.size == 1 or pieces[0].size + ending.size <= symbols.size)
+    and pieces.sum(piece => piece.size) <= symbols.size
+    and every piece in pieces { occurs_in(symbols, piece) }
+}
+
+pub proof fn match_has_every_piece<S: Exact + Equal>(pieces: [List<S>], symbols: [S]) {
+  require fits(pieces, symbols)
+  claim has_every_piece(pieces, symbols)
+
+  if pieces.size > 1 {
+    prove every start in pieces[0].size..=symbols.size {
+      if fits(pieces[1..], symbols[start..]) { has_every_piece(pieces, symbols) }
+    } by {
+      match_has_every_piece(pieces[1..], symbols[start..])
+      prove every piece in pieces[1..] { occurs_in(symbols, piece) } by {
+        occurs_in_the_whole(symbols, start, piece)
+      }
+    }
+  }
+}
+
+proof fn occurs_in_the_whole<S: Exact + Equal>(symbols: [S], skipped: Int, piece: [S]) {
+  require 0 <= skipped <= symbols.size, occurs_in(symbols[skipped..], piece)
+  claim occurs_in(symbols, piece)
+
+  prove every start in 0..=symbols.size - skipped {
+    if occurs_at(symbols[skipped..], piece, start) { occurs_at(symbols, piece, skipped + start) }
+  }
+}
