@@ -16,18 +16,28 @@ pub type FragmentMap<S: Key + Ordered + Copy + Owned, V: Owned> {
   index: Index<S>,
   values: List<V?>,  // Each value is at its key's slot.
 }
+  claim @values.size == @index.slot_count()
+  claim every slot, value in @values { (value is not none) == @index.is_used(slot) }
 
 // A key that a search found, and its value. Both are borrowed from the map.
 pub data Entry<S, V> { key: [S], value: read V }
 
-pub fn FragmentMap.new() -> FragmentMap<S, V> { FragmentMap { index: Index.new(), values: [] } }
+pub fn FragmentMap.new() -> FragmentMap<S, V> {
+  claim result.size() == 0 and every key: List<S> { result.value_of(key) is none }
+
+  FragmentMap { index: Index.new(), values: [] }
+}
 
 // Returns the number of keys.
 pub fn FragmentMap.size(self) -> Size { @index.size() }
 
 pub fn FragmentMap.is_empty(self) -> Bool { @size() == 0 }
 
-pub fn FragmentMap.has(self, key: [S]) -> Bool { @index.find(key) is not none }
+pub fn FragmentMap.has(self, key: [S]) -> Bool {
+  claim result == (@value_of(key) is not none)
+
+  @index.find(key) is not none
+}
 
 // Returns the value of `key`, to read or edit in place, or none if the key isn't in the map.
 pub fn FragmentMap.get(self, key: [S]) -> edit V? {
@@ -37,6 +47,10 @@ pub fn FragmentMap.get(self, key: [S]) -> edit V? {
 
 // Sets the value of `key`. Returns the value that it replaces, or none if the key is new.
 pub fn FragmentMap.put(edit self, key: [S], take value: V) -> ignorable V? {
+  claim identical(result, (old self).value_of(key)) and identical(@value_of(key), some(old value))
+  claim @differs_only_at(key, old self)
+  claim @size() == (old self).size() + Int(result is none)
+
   slot = @index.find(key) else @index.add(key)
   if slot == @values.size { @values.push(none) }
   replace(edit @values[slot], value)
@@ -44,6 +58,10 @@ pub fn FragmentMap.put(edit self, key: [S], take value: V) -> ignorable V? {
 
 // Removes `key` and returns its value, or returns none if the key isn't in the map.
 pub fn FragmentMap.remove(edit self, key: [S]) -> ignorable V? {
+  claim identical(result, (old self).value_of(key)) and @value_of(key) is none
+  claim @differs_only_at(key, old self)
+  claim @size() == (old self).size() - Int(result is not none)
+
   slot = try @index.find(key)
   @index.remove(slot)
   @values[slot].take()
@@ -84,4 +102,17 @@ pub fn FragmentMap.entries(self) -> List<Entry<S, V>> { @starting_with([]) }
 fn FragmentMap.entry(self, slot: Slot) -> Entry<S, V> {
   some(value) = @values[slot] else panic("every key has a value")
   Entry { key: @index.key(slot), value }
+}
+
+// The claims above are written in terms of these definitions, which are never compiled.
+
+// What the map holds under a key. proved.stet shows that it's what `get` returns.
+pub spec fn FragmentMap.value_of(self, key: [S]) -> V? {
+  if @index.slot_of(key) is some(slot) { @values[slot] } else { none }
+}
+
+pub spec fn FragmentMap.differs_only_at(self, key: [S], before: FragmentMap<S, V>) -> Bool {
+  every other: List<S> {
+    other == key or identical(@value_of(other), before.value_of(other))
+  }
 }

@@ -37,10 +37,7 @@ pub fn Index.key(self, slot: Slot) -> [S] {
 }
 
 pub fn Index.find(self, key: [S]) -> Slot? {
-  claim if result is some(slot) { @holds(slot, key) }
-  claim every slot: Slot {
-    if @holds(slot, key) { result == slot }
-  }
+  claim result == @slot_of(key)
 
   at = position_of(@keys, @cuts, Rotation.of(key, key.size))
   prove every slot: Slot {
@@ -203,6 +200,22 @@ pub spec fn Index.occurrences(self, prefix: Prefix<S>) -> Int {
 
 pub spec fn Index.holds(self, slot: Int, key: [S]) -> Bool {
   @is_used(slot) and @key_at(slot) == key
+}
+
+pub spec fn Index.slot_of(self, key: [S]) -> Int? {
+  claim if result is some(slot) { @holds(slot, key) }
+  claim every slot: Slot {
+    if @holds(slot, key) { result == slot }
+  }
+
+  found = @keys.find_where(stored => stored is some(symbols) and symbols == key)
+  prove every slot: Slot {
+    if @holds(slot, key) { found == slot }
+  } by {
+    if found is some(first) and first != slot { keys_are_distinct(self, first, slot) }
+  }
+
+  found
 }
 
 pub spec fn Index.differs_only_at(self, slot: Int, before: Index<S>) -> Bool {
