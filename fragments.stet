@@ -71,6 +71,7 @@ pub fn FragmentMap.remove(edit self, key: [S]) -> ignorable V? {
 // ascending order.
 pub fn FragmentMap.matching(self, wanted: Pattern<S>) -> List<Entry<S, V>> {
   from self
+  claim @is_answer(result, key => pattern.fits(wanted.pieces, key))
 
   search.matching_slots(@index, wanted).map(slot => @entry(slot))
 }
@@ -78,26 +79,54 @@ pub fn FragmentMap.matching(self, wanted: Pattern<S>) -> List<Entry<S, V>> {
 // Returns the entries whose keys start with `beginning`.
 pub fn FragmentMap.starting_with(self, beginning: [S]) -> List<Entry<S, V>> {
   from self
+  claim @is_answer(result, key => pattern.occurs_at(key, beginning, 0))
 
-  @matching(Pattern.of_pieces([beginning, []]))
+  wanted = Pattern.of_pieces([beginning, []])
+  prove every key: List<S> {
+    pattern.fits(wanted.pieces, key) == pattern.occurs_at(key, beginning, 0)
+  } by {
+    pattern.two_pieces_are_the_ends(wanted.pieces, key)
+  }
+
+  @matching(wanted)
 }
 
 // Returns the entries whose keys end with `ending`.
 pub fn FragmentMap.ending_with(self, ending: [S]) -> List<Entry<S, V>> {
   from self
+  claim @is_answer(result, key => pattern.occurs_at(key, ending, key.size - ending.size))
 
-  @matching(Pattern.of_pieces([[], ending]))
+  wanted = Pattern.of_pieces([[], ending])
+  prove every key: List<S> {
+    pattern.fits(wanted.pieces, key) == pattern.occurs_at(key, ending, key.size - ending.size)
+  } by {
+    pattern.two_pieces_are_the_ends(wanted.pieces, key)
+  }
+
+  @matching(wanted)
 }
 
 // Returns the entries whose keys have `fragment` anywhere in them, including at either end.
 pub fn FragmentMap.containing(self, fragment: [S]) -> List<Entry<S, V>> {
   from self
+  claim @is_answer(result, key => pattern.occurs_in(key, fragment))
 
-  @matching(Pattern.of_pieces([[], fragment, []]))
+  wanted = Pattern.of_pieces([[], fragment, []])
+  prove every key: List<S> {
+    pattern.fits(wanted.pieces, key) == pattern.occurs_in(key, fragment)
+  } by {
+    pattern.lone_middle_is_anywhere(wanted.pieces, key)
+  }
+
+  @matching(wanted)
 }
 
 // Returns every entry, in ascending order of key.
-pub fn FragmentMap.entries(self) -> List<Entry<S, V>> { @starting_with([]) }
+pub fn FragmentMap.entries(self) -> List<Entry<S, V>> {
+  claim @is_answer(result, _ => true)
+
+  @starting_with([])
+}
 
 fn FragmentMap.entry(self, slot: Slot) -> Entry<S, V> {
   some(value) = @values[slot] else panic("every key has a value")
@@ -115,4 +144,24 @@ pub spec fn FragmentMap.differs_only_at(self, key: [S], before: FragmentMap<S, V
   every other: List<S> {
     other == key or identical(@value_of(other), before.value_of(other))
   }
+}
+
+// Whether the entries are exactly the map's wanted keys, in strictly ascending order, with their
+// values.
+pub spec fn FragmentMap.is_answer(
+  self,
+  entries: [Entry<S, V>],
+  is_wanted: fn([S]) -> Bool,
+) -> Bool {
+  (every entry in entries {
+    is_wanted(entry.key) and identical(@value_of(entry.key), some(entry.value))
+  })
+    and (every key: List<S> {
+      if is_wanted(key) and @value_of(key) is not none {
+        any entry in entries { entry.key == key }
+      }
+    })
+    and every j in 0..entries.size {
+      every i in 0..j { entries[i].key < entries[j].key }
+    }
 }

@@ -92,3 +92,27 @@ proof fn occurs_in_the_whole<S: Exact + Equal>(symbols: [S], skipped: Int, piece
     if occurs_at(symbols[skipped..], piece, start) { occurs_at(symbols, piece, skipped + start) }
   }
 }
+
+pub proof fn two_pieces_are_the_ends<S: Exact + Equal>(pieces: [List<S>], symbols: [S]) {
+  require pieces.size == 2
+
+  spec start = symbols.size - pieces[1].size
+  claim fits(pieces, symbols)
+    == (occurs_at(symbols, pieces[0], 0)
+      and occurs_at(symbols, pieces[1], start)
+      and pieces[0].size <= start)
+
+  if occurs_at(symbols, pieces[1], start) { prove fits(pieces[1..], symbols[start..]) }
+}
+
+pub proof fn lone_middle_is_anywhere<S: Exact + Equal>(pieces: [List<S>], symbols: [S]) {
+  require pieces.size == 3, pieces[0].size == 0, pieces[2].size == 0
+  claim fits(pieces, symbols) == occurs_in(symbols, pieces[1])
+
+  if fits(pieces, symbols) { match_has_every_piece(pieces, symbols) }
+  prove every start in 0..=symbols.size {
+    if occurs_at(symbols, pieces[1], start) { fits(pieces, symbols) }
+  } by {
+    two_pieces_are_the_ends(pieces[1..], symbols[start..])
+  }
+}
