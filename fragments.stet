@@ -82,12 +82,7 @@ pub fn FragmentMap.starting_with(self, beginning: [S]) -> List<Entry<S, V>> {
   claim @is_answer(result, key => pattern.occurs_at(key, beginning, 0))
 
   wanted = Pattern.of_pieces([beginning, []])
-  prove every key: List<S> {
-    pattern.fits(wanted.pieces, key) == pattern.occurs_at(key, beginning, 0)
-  } by {
-    pattern.two_pieces_are_the_ends(wanted.pieces, key)
-  }
-
+  proof pattern.two_pieces_are_the_ends(wanted.pieces)
   @matching(wanted)
 }
 
@@ -97,12 +92,7 @@ pub fn FragmentMap.ending_with(self, ending: [S]) -> List<Entry<S, V>> {
   claim @is_answer(result, key => pattern.occurs_at(key, ending, key.size - ending.size))
 
   wanted = Pattern.of_pieces([[], ending])
-  prove every key: List<S> {
-    pattern.fits(wanted.pieces, key) == pattern.occurs_at(key, ending, key.size - ending.size)
-  } by {
-    pattern.two_pieces_are_the_ends(wanted.pieces, key)
-  }
-
+  proof pattern.two_pieces_are_the_ends(wanted.pieces)
   @matching(wanted)
 }
 
@@ -112,12 +102,7 @@ pub fn FragmentMap.containing(self, fragment: [S]) -> List<Entry<S, V>> {
   claim @is_answer(result, key => pattern.occurs_in(key, fragment))
 
   wanted = Pattern.of_pieces([[], fragment, []])
-  prove every key: List<S> {
-    pattern.fits(wanted.pieces, key) == pattern.occurs_in(key, fragment)
-  } by {
-    pattern.lone_middle_is_anywhere(wanted.pieces, key)
-  }
-
+  proof pattern.lone_middle_is_anywhere(wanted.pieces)
   @matching(wanted)
 }
 

@@ -93,26 +93,30 @@ proof fn occurs_in_the_whole<S: Exact + Equal>(symbols: [S], skipped: Int, piece
   }
 }
 
-pub proof fn two_pieces_are_the_ends<S: Exact + Equal>(pieces: [List<S>], symbols: [S]) {
+pub proof fn two_pieces_are_the_ends<S: Equal>(pieces: [List<S>]) {
   require pieces.size == 2
-
-  spec start = symbols.size - pieces[1].size
-  claim fits(pieces, symbols)
-    == (occurs_at(symbols, pieces[0], 0)
-      and occurs_at(symbols, pieces[1], start)
-      and pieces[0].size <= start)
-
-  if occurs_at(symbols, pieces[1], start) { prove fits(pieces[1..], symbols[start..]) }
+  claim every symbols: List<S> {
+    start = symbols.size - pieces[1].size
+    fits(pieces, symbols)
+      == (occurs_at(symbols, pieces[0], 0)
+        and occurs_at(symbols, pieces[1], start)
+        and pieces[0].size <= start)
+  } by {
+    prove if occurs_at(symbols, pieces[1], symbols.size - pieces[1].size) {
+      fits(pieces[1..], symbols[symbols.size - pieces[1].size..])
+    }
+  }
 }
 
-pub proof fn lone_middle_is_anywhere<S: Exact + Equal>(pieces: [List<S>], symbols: [S]) {
+pub proof fn lone_middle_is_anywhere<S: Equal>(pieces: [List<S>]) {
   require pieces.size == 3, pieces[0].size == 0, pieces[2].size == 0
-  claim fits(pieces, symbols) == occurs_in(symbols, pieces[1])
-
-  if fits(pieces, symbols) { match_has_every_piece(pieces, symbols) }
-  prove every start in 0..=symbols.size {
-    if occurs_at(symbols, pieces[1], start) { fits(pieces, symbols) }
-  } by {
-    two_pieces_are_the_ends(pieces[1..], symbols[start..])
+  claim every symbols: List<S> { fits(pieces, symbols) == occurs_in(symbols, pieces[1]) } by {
+    if fits(pieces, symbols) { match_has_every_piece(pieces, symbols) }
+    prove every start in 0..=symbols.size {
+      if occurs_at(symbols, pieces[1], start) { fits(pieces, symbols) }
+    } by {
+      prove fits(pieces[2..], symbols[start..][symbols.size - start..])
+      prove fits(pieces[1..], symbols[start..])
+    }
   }
 }
