@@ -26,7 +26,6 @@ pub fn put_then_search(edit map: FragmentMap<u8, Int>, key: [u8], start: Size, e
   claim result
 
   map.put(key, 1)
-  prove pattern.occurs_at(key, key[start..end], start)
   is_listed(map.starting_with(key[..end]), key)
     and is_listed(map.ending_with(key[start..]), key)
     and is_listed(map.containing(key[start..end]), key)

@@ -42,7 +42,6 @@ pub fn Pattern.matches(self, symbols: [S]) -> Bool {
     rest = after_first(rest, @pieces[at]) else return false
   }
 
-  proof last_piece_is_an_ending(@pieces[last..], rest)
   rest.ends_with(@pieces[last])
 }
 

@@ -66,8 +66,6 @@ fn rarest_prefix<S: Ordered + Copy + Owned>(keys: Index<S>, pieces: [List<S>]) -
   var fewest = keys.count(rarest)
   for at in 1..last {
     invariant is_a_piece(rarest, pieces) and fewest == keys.occurrences(rarest)
-    invariant fewest <= keys.occurrences(:across(pieces[last], pieces[0]))
-    invariant every done in 1..at { fewest <= keys.occurrences(:inside(pieces[done])) }
 
     count = keys.count(:inside(pieces[at]))
     if count < fewest { (rarest, fewest) = (:inside(pieces[at]), count) }

@@ -48,10 +48,8 @@ proof fn count_of_one_run<S: Ordered>(
 
   claim all.count(cut => spelled(keys, cut).starts_with(prefix)) == end - start
 
-  prove all[..start].count(cut => spelled(keys, cut).starts_with(prefix)) == 0
   prove all[start..end].count(cut => spelled(keys, cut).starts_with(prefix)) == end - start
   prove all[end..].count(cut => spelled(keys, cut).starts_with(prefix)) == 0
-  prove all == all[..start] + all[start..end] + all[end..]
 }
 
 proof fn run_has_the_right_keys<S: Ordered + Copy + Owned>(

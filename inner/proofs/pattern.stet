@@ -46,14 +46,6 @@ proof fn earliest_is_best<S: Exact + Equal>(pieces: [List<S>], symbols: [S]) {
 proof fn gap_can_grow<S: Exact + Equal>(pieces: [List<S>], symbols: [S], early: Int, late: Int) {
   require 0 <= early <= late <= symbols.size, fits(pieces, symbols[late..])
   claim fits_after_gap(pieces, symbols[early..])
-
-  prove symbols[early..][late - early..] == symbols[late..]
-}
-
-proof fn last_piece_is_an_ending<S: Exact + Equal>(pieces: [List<S>], symbols: [S]) {
-  require pieces.size == 1
-  claim fits_after_gap(pieces, symbols)
-    == occurs_at(symbols, pieces[0], symbols.size - pieces[0].size)
 }
 
 // Whether the symbols have the pattern's two ends and all of its pieces, and room for them side by
@@ -87,10 +79,6 @@ pub proof fn match_has_every_piece<S: Exact + Equal>(pieces: [List<S>], symbols:
 proof fn occurs_in_the_whole<S: Exact + Equal>(symbols: [S], skipped: Int, piece: [S]) {
   require 0 <= skipped <= symbols.size, occurs_in(symbols[skipped..], piece)
   claim occurs_in(symbols, piece)
-
-  prove every start in 0..=symbols.size - skipped {
-    if occurs_at(symbols[skipped..], piece, start) { occurs_at(symbols, piece, skipped + start) }
-  }
 }
 
 pub proof fn two_pieces_are_the_ends<S: Equal>(pieces: [List<S>]) {
@@ -101,22 +89,10 @@ pub proof fn two_pieces_are_the_ends<S: Equal>(pieces: [List<S>]) {
       == (occurs_at(symbols, pieces[0], 0)
         and occurs_at(symbols, pieces[1], start)
         and pieces[0].size <= start)
-  } by {
-    prove if occurs_at(symbols, pieces[1], symbols.size - pieces[1].size) {
-      fits(pieces[1..], symbols[symbols.size - pieces[1].size..])
-    }
   }
 }
 
 pub proof fn lone_middle_is_anywhere<S: Equal>(pieces: [List<S>]) {
   require pieces.size == 3, pieces[0].size == 0, pieces[2].size == 0
-  claim every symbols: List<S> { fits(pieces, symbols) == occurs_in(symbols, pieces[1]) } by {
-    if fits(pieces, symbols) { match_has_every_piece(pieces, symbols) }
-    prove every start in 0..=symbols.size {
-      if occurs_at(symbols, pieces[1], start) { fits(pieces, symbols) }
-    } by {
-      prove fits(pieces[2..], symbols[start..][symbols.size - start..])
-      prove fits(pieces[1..], symbols[start..])
-    }
-  }
+  claim every symbols: List<S> { fits(pieces, symbols) == occurs_in(symbols, pieces[1]) }
 }

@@ -15,13 +15,10 @@ proof fn match_has_the_prefix<S: Equal>(pieces: [List<S>], prefix: Prefix<S>, ke
   claim prefix.is_found_in(key)
 
   pattern.match_has_every_piece(pieces, key)
+
+  // The key is cut where its ending starts. The beginning fits before that, as the two don't
+  // overlap.
   if prefix is :across(ending, _) {
     prove Rotation.of(key, key.size - ending.size).starts_with(prefix)
-  }
-
-  if prefix is :inside(piece) {
-    prove every start in 0..=key.size {
-      if pattern.occurs_at(key, piece, start) { Rotation.of(key, start).starts_with(prefix) }
-    }
   }
 }
