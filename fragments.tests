@@ -1,3 +1,4 @@
+import random
 import ./inner/model { Letter, Word }
 
 test "a key has the value that was last put under it" {
@@ -166,4 +167,42 @@ test "every small pattern finds what the plain matcher does, before and after re
   for text in model.all_words("ab*", 6) {
     expect_plain_results(map, plain, text.split('*').map(piece => piece.list()))
   }
+}
+
+fn random_word(edit rng: random.Rng, max_size: Size) -> List<u8> {
+  List.filled_by(rng.below(max_size + 1), _ => u8(rng.below(3)))
+}
+
+// Generated lists of steps are short, so this one makes the tree deep and then empties it.
+test "searches stay right while a larger map grows and shrinks" (seed: u64) {
+  var rng = random.new(seed), plain = Map<List<u8>, u8>()
+  var map = FragmentMap<u8, u8> { index: Index.new(leaf_limit: 8), values: [] }
+  for turn in 0..400 {
+    if turn < 200 {
+      key = random_word(edit rng, 8)
+      expect map.put(key, u8(turn)) == plain.put(key, u8(turn))
+    }
+
+    if (turn >= 200 or turn % 3 == 0) and not plain.is_empty() {
+      key = plain.keys()[rng.below(plain.size)]
+      expect map.remove(key) == plain.swap_remove(key)
+    }
+
+    if turn % 20 == 0 {
+      pieces = List.filled_by(1 + rng.below(4), _ => random_word(edit rng, 2))
+      expect_plain_results(map, plain, pieces)
+    }
+  }
+
+  expect map.is_empty() and map.entries().is_empty()
+}
+
+test "a long key of one repeated symbol is found once, and removed whole" {
+  long = "a".repeat(2000)
+  var map = catalog([long, "b"])
+  expect map.containing(long[1..]).size == 1 and map.containing("a").size == 1
+  expect like(map, "{long[..1000]}*{long[..1000]}") == long
+  expect like(map, "{long[..1001]}*{long[..1000]}") == ""
+  expect map.remove(long) == 0
+  expect listed(map.containing("")) == "b"
 }
