@@ -35,9 +35,11 @@ A search returns a list of entries, each with a `key` and a `value` that are bor
 ## Patterns
 A wildcard stands for any run of symbols, even an empty one. Pieces match in order and never overlap, so `ab*ba` finds `abba` but not `aba`. A pattern with no wildcard finds just that key. No symbol is reserved:
 
-- `Pattern.parse("AB*7*", '*')` uses whichever symbol you name as the wildcard, for that pattern only.
-- `Pattern.of_pieces(["AB", "7", ""])` is the same pattern. It puts a wildcard between each piece and the next, and takes every symbol literally, even `*`. It needs at least one piece.
+- `Pattern<u8>.parse("AB*7*", '*')` uses whichever symbol you name as the wildcard, for that pattern only.
+- `Pattern<u8>.of_pieces(["AB", "7", ""])` is the same pattern. It puts a wildcard between each piece and the next, and takes every symbol literally, even `*`. It needs at least one piece.
 - `pattern.matches(symbols)` tests one sequence, with no map.
+
+You can leave out the `<u8>` where the pattern goes straight to `matching`.
 
 ## How it works
 The index has an entry for each rotation of each key, kept in order in a balanced tree. An entry is only the key's number and an offset. With `|` for the place where a key's end meets its beginning, `AB*SS` is turned into `SS|AB*`, and its matches are the rotations that start with `SS|AB`. The tree can count those without visiting them. So a pattern with several wildcards counts each of its pieces, and only checks the keys that have the rarest.
@@ -55,4 +57,14 @@ These are from bench/main.stet, with a million part codes of about 14 bytes, whi
 Adding or removing a key takes one search of the tree for each symbol, and a comparison reads as far as two rotations agree. So long repeats take quadratic time: adding and removing a key of a million random bytes takes 2 s, but one of 100,000 equal bytes takes 7 s.
 
 ## What's proved
-Nothing yet. Searches and changes are tested against a Map and a plain matcher.
+For maps from `u8`, `Int` or `Text` symbols to `Int` values, and for every call that returns:
+- Each search returns exactly the matching keys, each once, in ascending order and with its value.
+- The pieces of a pattern never share a symbol.
+- `put` and `remove` return the old value, change only that key, and keep the size right.
+- The index holds every rotation of every key and nothing else, so a removed key leaves none behind. Its tree stays balanced.
+- A search picks no more keys to check than the number of times that its rarest piece occurs.
+- None of this makes an exception for any symbol.
+
+That `get` finds the stored value, and that an edit through it changes only that key, is proved for `u8` symbols.
+
+It's only tested that no call panics or runs forever, that other types of symbol and value work, and that the memory of removed keys is reused. The tests compare the package with a Map that's searched by a plain matcher. `of_pieces` checks at run time that it has a piece, and panics if it doesn't. Times are only measured.
