@@ -49,7 +49,7 @@ These are from bench/main.stet, with a million part codes of about 14 bytes, whi
 
 | Call | Time |
 |-|-|
-| `put` of a new key, or `remove` | 45 µs |
+| `put` of a new key, or `remove` | 50 µs |
 | `get` | 3 µs |
 | A search that finds 15 to 250 keys | 20 to 90 µs, where a scan of every key takes 2 to 16 ms |
 | A search that finds a quarter of the keys | 37 ms, where a scan takes 3 ms and doesn't sort |
