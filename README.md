@@ -61,7 +61,7 @@ For maps from `u8`, `Int` or `Text` symbols to `Int` values, and for every call 
 - Each search returns exactly the matching keys, each once, in ascending order and with its value.
 - The pieces of a pattern never share a symbol.
 - `put` and `remove` return the old value, change only that key, and keep the size right.
-- The index holds every rotation of every key and nothing else, so a removed key leaves none behind. Its tree stays balanced.
+- The index holds every rotation of every key and nothing else, so a removed key leaves none behind. Its tree stays balanced, and no leaf of it holds more than 128 rotations.
 - A search picks no more keys to check than the number of times that its rarest piece occurs.
 - None of this makes an exception for any symbol.
 

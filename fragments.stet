@@ -18,6 +18,8 @@ pub type FragmentMap<S: Key + Ordered + Copy + Owned, V: Owned> {
 }
   claim @values.size == @index.slot_count()
   claim every slot, value in @values { (value is not none) == @index.is_used(slot) }
+  // However large the map grows, its index never turns into one long list.
+  claim @index.longest_leaf() <= 128
 
 // A key that a search found, and its value. Both are borrowed from the map.
 pub data Entry<S, V> { key: [S], value: read V }

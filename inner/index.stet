@@ -193,6 +193,8 @@ pub spec fn Index.is_used(self, slot: Int) -> Bool {
 
 pub spec fn Index.key_at(self, slot: Int) -> [S] { stored_key(@keys, slot) }
 
+pub spec fn Index.longest_leaf(self) -> Int { @cuts.longest_leaf() }
+
 // The number of rotations that start with a prefix.
 pub spec fn Index.occurrences(self, prefix: Prefix<S>) -> Int {
   @cuts.items().count(cut => spelled(@keys, cut).starts_with(prefix))

@@ -5,11 +5,13 @@
 
 pub type Rope<T: Plain + Equal> { root: Node<T>, leaf_limit: LeafLimit }
   claim @root.is_sound()
+  claim @root.longest_leaf() <= @leaf_limit
 
-// The most items that a leaf holds. Tests pass a small one, to get a deep tree from a few items.
-pub type LeafLimit = Size where it >= 1
+// The most items that a leaf holds. An insert or a removal shifts the rest of its leaf, so a long
+// one would be slow. Tests pass a small limit, to get a deep tree from a few items.
+pub type LeafLimit = Size where 1 <= it <= 128
 
-pub const default_leaf_limit = 128
+pub const default_leaf_limit: LeafLimit = 128
 
 type Node<T: Plain + Equal> = leaf(List<T>) | branch(Box<Branch<T>>)
 
@@ -132,6 +134,7 @@ fn Node.insert(edit self, at: Size, item: T, leaf_limit: LeafLimit) {
   proved require @is_sound() and at <= @size()
   claim @is_sound() and @items() == (old self).items()[..at] + [item] + (old self).items()[at..]
   claim (old self).height() <= @height() <= (old self).height() + 1
+  claim @longest_leaf() <= max((old self).longest_leaf(), leaf_limit)
 
   match edit self {
     :leaf(items) => {
@@ -164,6 +167,7 @@ fn Node.remove(edit self, at: Size, leaf_limit: LeafLimit) {
   proved require @is_sound() and at < @size()
   claim @is_sound() and @items() == (old self).items().without(at)
   claim (old self).height() - 1 <= @height() <= (old self).height()
+  claim @longest_leaf() <= max((old self).longest_leaf(), leaf_limit)
 
   match edit self {
     :leaf(items) => _ = items.remove(at)
@@ -204,6 +208,7 @@ fn Node.rebalance(edit self) {
   claim @is_sound() and @items() == (old self).items()
   claim (old self).true_height() - 1 <= @height() <= (old self).true_height()
   claim if (old self).lean().abs() <= 1 { @height() == (old self).true_height() }
+  claim @longest_leaf() == (old self).longest_leaf()
 
   :branch(branch) = edit self else return
   left_height = branch.left.height()
@@ -222,6 +227,7 @@ fn rotated_right<T: Plain + Equal>(take node: Node<T>) -> Node<T> {
   proved require node.is_nearly_sound() and node.lean() == -2
   claim result.is_sound() and result.items() == (old node).items()
   claim (old node).true_height() - 1 <= result.height() <= (old node).true_height()
+  claim result.longest_leaf() == (old node).longest_leaf()
 
   (left, pivot, right) = sides(node)
   (outer, left_pivot, inner) = sides(left)
@@ -238,6 +244,7 @@ fn rotated_left<T: Plain + Equal>(take node: Node<T>) -> Node<T> {
   proved require node.is_nearly_sound() and node.lean() == 2
   claim result.is_sound() and result.items() == (old node).items()
   claim (old node).true_height() - 1 <= result.height() <= (old node).true_height()
+  claim result.longest_leaf() == (old node).longest_leaf()
 
   (left, pivot, right) = sides(node)
   (inner, right_pivot, outer) = sides(right)
@@ -269,6 +276,15 @@ spec fn Node.items(self) -> [T] {
   match self {
     :leaf(items) => items
     :branch(branch) => branch.left.items() + branch.right.items()
+  }
+}
+
+pub spec fn Rope.longest_leaf(self) -> Int { @root.longest_leaf() }
+
+spec fn Node.longest_leaf(self) -> Int {
+  match self {
+    :leaf(items) => items.size
+    :branch(branch) => max(branch.left.longest_leaf(), branch.right.longest_leaf())
   }
 }
 

@@ -1,0 +1,51 @@
+#!/usr/bin/env python3
+# Shows that a call costs little more in a large map than in a small one. It goes by the work that
+# `stet eval` counts, which is the same on every run, however busy the machine is.
+
+import json
+import subprocess
+import sys
+
+SMALL, LARGE = 500, 10_000
+
+# A search of the tree is under one and a half times as long in the large map. Anything that reads
+# or shifts the whole index is twenty times as long.
+MAX_GROWTH = 2
+
+# Each call, and what it returns in both maps.
+CALLS = {
+    'map.put("part-00042-bronze", 0) is none': "true",
+    'map.remove("part-00042-steel") else -1': "42",
+    'map.get("part-00042-steel") else -1': "42",
+}
+
+
+def run(size, call):
+    """Fills a map and makes the call. Returns the call's result, and the work of both."""
+    line = (
+        "var map = FragmentMap<u8, Int>.new(); "
+        f'for n in 0..{size} {{ map.put("part-{{n.zero_pad(5)}}-steel", n) }}; {call}'
+    )
+    command = ["stet", "eval", "fragments.stet", "--cost", "--json", line]
+    report = subprocess.run(command, stdout=subprocess.PIPE, check=True).stdout
+    [case] = json.loads(report)["lines"][0]["cases"]
+    if case["ending"] != "finished":
+        sys.exit(f"{call} didn't finish among {size} keys: {case}")
+    return case["results"][-1], case["work"]
+
+
+filling = {size: run(size, "map.size()")[1] for size in (SMALL, LARGE)}
+
+
+def work_of(size, call):
+    result, work = run(size, call)
+    if result != CALLS[call]:
+        sys.exit(f"{call} returned {result} among {size} keys, and not {CALLS[call]}")
+    return work - filling[size]
+
+
+for call in CALLS:
+    small, large = work_of(SMALL, call), work_of(LARGE, call)
+    print(f"{call}: {small} units of work among {SMALL} keys, and {large} among {LARGE}")
+    if not 0 < large <= MAX_GROWTH * small:
+        sys.exit(f"{call} costs too much more in the large map")
