@@ -62,7 +62,7 @@ For maps from `u8`, `Int` or `Text` symbols to `Int` values, and for every call 
 - The pieces of a pattern never share a symbol.
 - `put` and `remove` return the old value, change only that key, and keep the size right.
 - The index holds every rotation of every key and nothing else, so a removed key leaves none behind. Its tree stays balanced, and no leaf of it holds more than 128 rotations.
-- A search picks no more keys to check than the number of times that its rarest piece occurs.
+- `matching` only tries its pattern on keys that have its rarest piece. It, `starting_with`, `ending_with` and `containing` each try no more keys than the number of times that piece occurs.
 - None of this makes an exception for any symbol.
 
 That `get` finds the stored value, and that an edit through it changes only that key, is proved for `u8` symbols.

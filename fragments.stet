@@ -74,6 +74,10 @@ pub fn FragmentMap.remove(edit self, key: [S]) -> ignorable V? {
 pub fn FragmentMap.matching(self, wanted: Pattern<S>) -> List<Entry<S, V>> {
   from self
   claim @is_answer(result, key => pattern.fits(wanted.pieces, key))
+  claim @checks_few_keys(wanted.pieces)
+  claim before pattern.Pattern<S>.matches(_, key) {
+    search.has_rarest_piece(key, @index, wanted.pieces)
+  }
 
   search.matching_slots(@index, wanted).map(slot => @entry(slot))
 }
@@ -82,6 +86,7 @@ pub fn FragmentMap.matching(self, wanted: Pattern<S>) -> List<Entry<S, V>> {
 pub fn FragmentMap.starting_with(self, beginning: [S]) -> List<Entry<S, V>> {
   from self
   claim @is_answer(result, key => pattern.occurs_at(key, beginning, 0))
+  claim @checks_few_keys([beginning, []])
 
   wanted = Pattern.of_pieces([beginning, []])
   proof pattern.two_pieces_are_the_ends(wanted.pieces)
@@ -92,6 +97,7 @@ pub fn FragmentMap.starting_with(self, beginning: [S]) -> List<Entry<S, V>> {
 pub fn FragmentMap.ending_with(self, ending: [S]) -> List<Entry<S, V>> {
   from self
   claim @is_answer(result, key => pattern.occurs_at(key, ending, key.size - ending.size))
+  claim @checks_few_keys([[], ending])
 
   wanted = Pattern.of_pieces([[], ending])
   proof pattern.two_pieces_are_the_ends(wanted.pieces)
@@ -102,6 +108,7 @@ pub fn FragmentMap.ending_with(self, ending: [S]) -> List<Entry<S, V>> {
 pub fn FragmentMap.containing(self, fragment: [S]) -> List<Entry<S, V>> {
   from self
   claim @is_answer(result, key => pattern.occurs_in(key, fragment))
+  claim @checks_few_keys([[], fragment, []])
 
   wanted = Pattern.of_pieces([[], fragment, []])
   proof pattern.lone_middle_is_anywhere(wanted.pieces)
@@ -151,4 +158,10 @@ pub spec fn FragmentMap.is_answer(
     and every j in 0..entries.size {
       every i in 0..j { entries[i].key < entries[j].key }
     }
+}
+
+// Whether the search has checked no more keys than the number of times that the rarest of these
+// pieces occurs.
+pub spec fn FragmentMap.checks_few_keys(self, pieces: [List<S>]) -> Bool {
+  search.is_within_rarest_count(pattern.Pattern.matches.calls.size, @index, pieces)
 }

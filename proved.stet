@@ -3,6 +3,7 @@
 
 import ./fragments { Entry, FragmentMap, Pattern }
 import ./inner/pattern
+import ./inner/rotation { Prefix, Rotation }
 
 // `get` returns a place, so it can't have claims of its own.
 pub fn read_value(map: FragmentMap<u8, Int>, key: [u8]) -> Int? {
@@ -53,6 +54,18 @@ pub fn search_for_overlap(map: FragmentMap<u8, Int>, wanted: Pattern<u8>) -> Lis
 
 fn is_listed(entries: [Entry<u8, Int>], key: [u8]) -> Bool {
   entries.any(entry => entry.key == key)
+}
+
+// The index counts a piece by the rotations that start with it. This shows that those are just the
+// places where a key has the piece, so a slip in `starts_with` can't loosen the limit on a search.
+pub proof fn rotations_are_occurrences(key: [u8], offset: Size, piece: [u8], ending: [u8]) {
+  spec turned = Rotation.of(key, offset)
+
+  require offset <= key.size
+
+  claim turned.starts_with(:inside(piece)) == pattern.occurs_at(key, piece, offset)
+  claim turned.starts_with(:across(ending, piece))
+    == (key[offset..] == ending and pattern.occurs_at(key[..offset], piece, 0))
 }
 
 // A generic function is proved for the types that it's called with, so these make every call.

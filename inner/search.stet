@@ -13,6 +13,9 @@ pub fn matching_slots<S: Ordered + Copy + Owned>(keys: Index<S>, wanted: Pattern
     every i in 0..j { keys.key_at(result[i]) < keys.key_at(result[j]) }
   }
 
+  claim is_within_rarest_count(Pattern.matches.calls.size, keys, wanted.pieces)
+  claim before Pattern<S>.matches(_, key) { has_rarest_piece(key, keys, wanted.pieces) }
+
   var slots = candidates(keys, wanted.pieces)
   slots.retain(slot => wanted.matches(keys.key(slot)))
   keys.sort_by_key(edit slots)
@@ -33,11 +36,8 @@ fn candidates<S: Ordered + Copy + Owned>(keys: Index<S>, pieces: [List<S>]) -> L
   }
 
   claim (every slot in result { keys.is_used(slot) }) and result.all_distinct(slot => slot)
-  claim if pieces.size > 1 {
-    is_at_most_any_count(result.size, keys, pieces)
-  } else {
-    result.size <= 1
-  }
+  claim is_within_rarest_count(result.size, keys, pieces)
+  claim every slot in result { has_rarest_piece(keys.key_at(slot), keys, pieces) }
 
   if pieces.size == 1 {
     return if keys.find(pieces[0]) is some(slot) { [slot] } else { [] }
@@ -58,7 +58,8 @@ fn candidates<S: Ordered + Copy + Owned>(keys: Index<S>, pieces: [List<S>]) -> L
 fn rarest_prefix<S: Ordered + Copy + Owned>(keys: Index<S>, pieces: [List<S>]) -> Prefix<S> {
   from pieces
   require pieces.size > 1
-  claim is_a_piece(result, pieces) and is_at_most_any_count(keys.occurrences(result), keys, pieces)
+  claim is_a_piece(result, pieces)
+    and is_within_rarest_count(keys.occurrences(result), keys, pieces)
 
   last = pieces.size - 1
   var rarest: Prefix<S> = :across(pieces[last], pieces[0])
@@ -83,14 +84,28 @@ pub spec fn is_match<S: Ordered + Copy + Owned>(
 }
 
 // Whether the number is no more than how often the pattern's ends, or any of its middle pieces,
-// occur.
-spec fn is_at_most_any_count<S: Ordered + Copy + Owned>(
+// occur. A pattern with no wildcard is a whole key, which occurs at most once.
+pub spec fn is_within_rarest_count<S: Ordered + Copy + Owned>(
   number: Int,
   keys: Index<S>,
   pieces: [List<S>],
 ) -> Bool {
   last = pieces.size - 1
-  last > 0
-    and number <= keys.occurrences(:across(pieces[last], pieces[0]))
+  if last <= 0 { return number <= 1 }
+  number <= keys.occurrences(:across(pieces[last], pieces[0]))
     and every at in 1..last { number <= keys.occurrences(:inside(pieces[at])) }
+}
+
+// Whether the key has a piece of the pattern that occurs no more often than any other does.
+pub spec fn has_rarest_piece<S: Ordered + Copy + Owned>(
+  key: [S],
+  keys: Index<S>,
+  pieces: [List<S>],
+) -> Bool {
+  if pieces.size == 1 { return key == pieces[0] }
+  any piece: Prefix<S> {
+    is_a_piece(piece, pieces)
+      and piece.is_found_in(key)
+      and is_within_rarest_count(keys.occurrences(piece), keys, pieces)
+  }
 }

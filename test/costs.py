@@ -12,11 +12,29 @@ SMALL, LARGE = 500, 10_000
 # or shifts the whole index is twenty times as long.
 MAX_GROWTH = 2
 
+
+def like(pattern):
+    return f"map.matching(Pattern.parse(\"{pattern}\", '*')).size"
+
+
 # Each call, and what it returns in both maps.
 CALLS = {
     'map.put("part-00042-bronze", 0) is none': "true",
     'map.remove("part-00042-steel") else -1': "42",
     'map.get("part-00042-steel") else -1': "42",
+    'map.starting_with("part-0004").size': "10",
+    'map.ending_with("00042-steel").size': "1",
+    'map.containing("00042").size': "1",
+    # Every key has all of a pattern's pieces but one, which is in each position in turn.
+    like("part-00042-steel"): "1",
+    like("part-00042*l"): "1",
+    like("p*00042*l"): "1",
+    like("part-00042*-*t*e*l"): "1",
+    like("p*00042*-*t*e*l"): "1",
+    like("p*r*-*00042*s*e*l"): "1",
+    like("p*a*r*t*00042*l"): "1",
+    like("p*a*r*t*00042-steel"): "1",
+    like("*a**zinc*e*"): "0",
 }
 
 
