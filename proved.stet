@@ -1,6 +1,10 @@
 // This file is only here for its proofs. It has no "pub module" line, so the package's users can't
 // import it.
 
+// This covers the whole package. It's here, and not in fragments.stet, so that it asks for no
+// proofs from the programs that import the package.
+must terminate
+
 import ./fragments { Entry, FragmentMap, Pattern }
 import ./inner/pattern
 import ./inner/rotation { Prefix, Rotation }
