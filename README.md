@@ -63,9 +63,9 @@ For maps from `u8`, `Int` or `Text` symbols to `Int` values, and for every call 
 - `put` and `remove` return the old value, change only that key, and keep the size right.
 - The index holds every rotation of every key and nothing else, so a removed key leaves none behind. Its tree stays balanced, and no leaf of it holds more than 128 rotations.
 - `matching` only tries its pattern on keys that have its rarest piece. It, `starting_with`, `ending_with` and `containing` each try no more keys than the number of times that piece occurs.
-- Every call ends.
+- Every call ends, and none panics unless memory runs out or `of_pieces` is given no pieces.
 - None of this makes an exception for any symbol.
 
 That `get` finds the stored value, and that an edit through it changes only that key, is proved for `u8` symbols.
 
-It's only tested that no call panics, that other types of symbol and value work, and that the memory of removed keys is reused. The tests compare the package with a Map that's searched by a plain matcher. `of_pieces` checks at run time that it has a piece, and panics if it doesn't. Times are only measured.
+It's only tested that other types of symbol and value work, and that the memory of removed keys is reused. The tests compare the package with a Map that's searched by a plain matcher. `of_pieces` checks at run time that it has a piece, and panics if it doesn't. Times are only measured.

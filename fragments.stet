@@ -43,7 +43,7 @@ pub fn FragmentMap.has(self, key: [S]) -> Bool {
 
 // Returns the value of `key`, to read or edit in place, or none if the key isn't in the map.
 pub fn FragmentMap.get(self, key: [S]) -> edit V? {
-  slot = try @index.find(key)
+  slot = try @find(key)
   try @values[slot]
 }
 
@@ -122,7 +122,20 @@ pub fn FragmentMap.entries(self) -> List<Entry<S, V>> {
   @starting_with([])
 }
 
+// `get` is expanded in its callers' code, where only a simple claim can remove a guard. So the slot
+// is tested here, though the test is proved never to fail.
+fn FragmentMap.find(self, key: [S]) -> Slot? {
+  claim result == @index.slot_of(key)
+  claim if result is some(slot) { slot < @values.size }
+
+  slot = try @index.find(key)
+  if slot >= @values.size { never }
+  slot
+}
+
 fn FragmentMap.entry(self, slot: Slot) -> Entry<S, V> {
+  proved require @index.is_used(slot)
+
   some(value) = @values[slot] else panic("every key has a value")
   Entry { key: @index.key(slot), value }
 }

@@ -1,8 +1,9 @@
 // This file is only here for its proofs. It has no "pub module" line, so the package's users can't
 // import it.
 
-// This covers the whole package. It's here, and not in fragments.stet, so that it asks for no
+// These cover the whole package. They're here, and not in fragments.stet, so that they ask for no
 // proofs from the programs that import the package.
+must not panic
 must terminate
 
 import ./fragments { Entry, FragmentMap, Pattern }

@@ -28,10 +28,14 @@ pub fn Index.new(leaf_limit: LeafLimit = rope.default_leaf_limit) -> Index<S> {
 }
 
 // Returns the number of keys.
-pub fn Index.size(self) -> Size { @keys.size - @vacant.size }
+pub fn Index.size(self) -> Size {
+  proof pigeonhole_in_range(@vacant, slot => slot, 0, @keys.size)
+  @keys.size - @vacant.size
+}
 
 pub fn Index.key(self, slot: Slot) -> [S] {
-  claim @is_used(slot) and result == @key_at(slot)
+  proved require @is_used(slot)
+  claim result == @key_at(slot)
 
   key_in(@keys, slot)
 }
@@ -130,13 +134,18 @@ pub fn Index.slots(self, prefix: Prefix<S>) -> List<Slot> {
 }
 
 pub fn Index.sort_by_key(self, edit slots: [Slot]) {
-  proved require every slot in slots { @is_used(slot) }
+  proved require (every slot in slots { @is_used(slot) }) and slots.all_distinct(slot => slot)
   claim is_permutation(slots, old slots)
   claim every j in 0..slots.size {
-    every i in 0..j { @key_at(slots[i]) <= @key_at(slots[j]) }
+    every i in 0..j { @key_at(slots[i]) < @key_at(slots[j]) }
   }
 
   slots.sort_by(slot => key_in(@keys, slot))
+  prove every j in 0..slots.size {
+    every i in 0..j { @key_at(slots[i]) != @key_at(slots[j]) }
+  } by {
+    keys_are_distinct(self, slots[i], slots[j])
+  }
 }
 
 // Returns where the cuts whose rotations start with a prefix begin and end.
@@ -144,13 +153,8 @@ fn Index.span(self, prefix: Prefix<S>) -> (Size, Size) {
   claim is_run_of(@keys, @cuts.items(), prefix, result.0, result.1)
   claim result.1 - result.0 == @occurrences(prefix)
 
-  least = prefix.least()
-  start = position_of(@keys, @cuts, least)
-  end = @cuts.partition_point(cut => {
-    turned = rotation_at(@keys, cut)
-    turned.starts_with(prefix) or turned.precedes(least)
-  })
-
+  start = position_of(@keys, @cuts, prefix.least())
+  end = position_after(@keys, @cuts, prefix)
   proof count_of_one_run(@keys, @cuts, prefix, start, end)
   (start, end)
 }
@@ -164,6 +168,22 @@ fn position_of<S: Ordered>(keys: Keys<S>, cuts: Rope<Cut>, wanted: Rotation<S>) 
   cuts.partition_point(cut => rotation_at(keys, cut).precedes(wanted))
 }
 
+// Returns the position of the first cut that's past all the rotations that start with a prefix.
+fn position_after<S: Ordered>(keys: Keys<S>, cuts: Rope<Cut>, prefix: Prefix<S>) -> Size {
+  proved require is_in_order(keys, cuts.items())
+  claim result <= cuts.items().size
+  claim every at, cut in cuts.items() {
+    turned = spelled(keys, cut)
+    (at < result) == (turned.starts_with(prefix) or turned.precedes(prefix.least()))
+  }
+
+  least = prefix.least()
+  cuts.partition_point(cut => {
+    turned = rotation_at(keys, cut)
+    turned.starts_with(prefix) or turned.precedes(least)
+  })
+}
+
 // Returns where a stored cut is. No other cut spells the same rotation, so the search lands on it.
 fn position_of_cut<S: Ordered>(keys: Keys<S>, cuts: Rope<Cut>, own: Cut) -> Size {
   proved require is_in_order(keys, cuts.items()) and cuts.items().has(own)
@@ -175,12 +195,15 @@ fn position_of_cut<S: Ordered>(keys: Keys<S>, cuts: Rope<Cut>, own: Cut) -> Size
 }
 
 fn rotation_at<S: Ordered>(keys: Keys<S>, cut: Cut) -> Rotation<S> {
+  proved require is_in_a_key(keys, cut)
   claim result == spelled(keys, cut)
 
   Rotation.of(key_in(keys, cut.slot), cut.offset)
 }
 
 fn key_in<S>(keys: Keys<S>, slot: Slot) -> [S] {
+  proved require slot < keys.size and keys[slot] is not none
+
   if keys[slot] is some(key) { key } else { panic("only a slot that has a key is looked up") }
 }
 

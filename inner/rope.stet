@@ -13,10 +13,24 @@ pub type LeafLimit = Size where 1 <= it <= 128
 
 pub const default_leaf_limit: LeafLimit = 128
 
+const max_size: Size = 1 << 56  // The largest Size.
+
+// Every two levels at least double a balanced tree's size, so none is over 113 levels tall. The
+// rest is room for a branch that hasn't been rebalanced yet.
+const max_height = 120
+
+type Height = Size where it <= max_height
+
 type Node<T: Plain + Equal> = leaf(List<T>) | branch(Box<Branch<T>>)
 
 // `pivot` is a copy of the first item on the right, so that a search needn't go down to it.
-type Branch<T: Plain + Equal> { left: Node<T>, right: Node<T>, pivot: T, size: Size, height: Size }
+type Branch<T: Plain + Equal> {
+  left: Node<T>,
+  right: Node<T>,
+  pivot: T,
+  size: Size,
+  height: Height,
+}
 
 pub fn Rope.new(leaf_limit: LeafLimit = default_leaf_limit) -> Rope<T> {
   claim result.items().is_empty()
@@ -32,9 +46,10 @@ pub fn Rope.size(self) -> Size {
 
 // Returns the number of items that pass the test. Those have to come before all that don't.
 pub fn Rope.partition_point(self, passes: fn(T) -> Bool) -> Size {
+  proved require every item in @items() { tested(item, passes) returns _ }
   claim result <= @items().size
-  claim if result > 0 and passes(@items()[result - 1]) returns passed { passed }
-  claim if result < @items().size and passes(@items()[result]) returns passed { not passed }
+  claim result == 0 or passes(@items()[result - 1])
+  claim result == @items().size or not passes(@items()[result])
 
   var node: read Node<T> = @root, skipped: Size = 0
   loop {
@@ -43,9 +58,10 @@ pub fn Rope.partition_point(self, passes: fn(T) -> Bool) -> Size {
     invariant node.is_sound() and end <= @items().size and node.items() == @items()[skipped..end]
     invariant skipped == 0 or (skipped < end and passes(@items()[skipped]))
     invariant end == @items().size or not passes(@items()[end])
+    invariant every item in node.items() { @items().has(item) }
 
     match node {
-      :leaf(items) => return skipped + items.partition_point(passes)
+      :leaf(items) => return skipped + partition_leaf(items, passes)
       :branch(branch) => if passes(branch.pivot) {
         skipped += branch.left.size()
         node = branch.right
@@ -55,6 +71,31 @@ pub fn Rope.partition_point(self, passes: fn(T) -> Bool) -> Size {
     }
   }
 }
+
+// This is a slice's `partition_point`, written out so that it can be proved for a test that only
+// works on the rope's own items.
+fn partition_leaf<T: Plain + Equal>(items: [T], passes: fn(T) -> Bool) -> Size {
+  proved require every item in items { tested(item, passes) returns _ }
+  claim result <= items.size
+  claim result == 0 or passes(items[result - 1])
+  claim result == items.size or not passes(items[result])
+
+  var low: Size = 0, high: Size = items.size
+  while low < high {
+    invariant low <= high <= items.size
+    invariant low == 0 or passes(items[low - 1])
+    invariant high == items.size or not passes(items[high])
+
+    middle = (low + high) / 2
+    if passes(items[middle]) { low = middle + 1 } else { high = middle }
+  }
+
+  low
+}
+
+// A claim can only say `returns` of a named function. This one is inline, so that it doesn't have
+// to be proved for every item by itself.
+inline fn tested<T: Plain + Equal>(item: T, passes: fn(T) -> Bool) -> Bool { passes(item) }
 
 pub fn Rope.get(self, at: Size) -> T {
   require at < @size()
@@ -77,6 +118,8 @@ pub fn Rope.insert(edit self, at: Size, item: T) {
   require at <= @size()
   claim @items() == (old self).items()[..at] + [item] + (old self).items()[at..]
 
+  // No memory holds this many items, but a proof that sizes can't overflow has to be told so.
+  if @size() == max_size { out_of_memory() }
   @root.insert(at, item, @leaf_limit)
 }
 
@@ -94,20 +137,28 @@ fn Node.size(self) -> Size {
   }
 }
 
-fn Node.height(self) -> Size {
+fn Node.height(self) -> Height {
   match self {
     :leaf(_) => 0
     :branch(branch) => branch.height
   }
 }
 
+// This is proved never to fail. Each recursion calls it on the way down, since the proof that the
+// stack can't run out only goes by what the code tests, and not by claims.
+inline fn Branch.check_height(self) {
+  if @left.height() >= @height or @right.height() >= @height { never }
+}
+
 fn Node.get(self, at: Size) -> T {
   proved require @is_sound() and at < @size()
   claim result == @items()[at]
+  decreases @height()
 
   match self {
     :leaf(items) => items[at]
     :branch(branch) => {
+      branch.check_height()
       middle = branch.left.size()
       if at < middle { branch.left.get(at) } else { branch.right.get(at - middle) }
     }
@@ -117,10 +168,12 @@ fn Node.get(self, at: Size) -> T {
 fn Node.add_range(self, start: Size, end: Size, edit out: List<T>) {
   proved require @is_sound() and start <= end <= @size()
   claim out == old out + @items()[start..end]
+  decreases @height()
 
   match self {
     :leaf(items) => out.extend(items[start..end])
     :branch(branch) => {
+      branch.check_height()
       middle = branch.left.size()
       if start < middle { branch.left.add_range(start, min(end, middle), edit out) }
       if end > middle {
@@ -131,10 +184,11 @@ fn Node.add_range(self, start: Size, end: Size, edit out: List<T>) {
 }
 
 fn Node.insert(edit self, at: Size, item: T, leaf_limit: LeafLimit) {
-  proved require @is_sound() and at <= @size()
+  proved require @is_sound() and at <= @size() < max_size
   claim @is_sound() and @items() == (old self).items()[..at] + [item] + (old self).items()[at..]
   claim (old self).height() <= @height() <= (old self).height() + 1
   claim @longest_leaf() <= max((old self).longest_leaf(), leaf_limit)
+  decreases @height()
 
   match edit self {
     :leaf(items) => {
@@ -142,6 +196,8 @@ fn Node.insert(edit self, at: Size, item: T, leaf_limit: LeafLimit) {
       if items.size > leaf_limit { self = halved(items) }
     }
     :branch(branch) => {
+      branch.check_height()
+
       // An item that falls between the two sides goes left, so that the pivot stays first.
       middle = branch.left.size()
       if at <= middle {
@@ -159,6 +215,8 @@ fn Node.insert(edit self, at: Size, item: T, leaf_limit: LeafLimit) {
 // Returns a branch with half of the items on each side. Both halves are copied, so that neither
 // keeps the spare room of the list that grew too long.
 fn halved<T: Plain + Equal>(items: [T]) -> Node<T> {
+  proved require items.size >= 2
+
   middle = items.size / 2
   joined(:leaf(items[..middle].list()), items[middle], :leaf(items[middle..].list()))
 }
@@ -168,10 +226,12 @@ fn Node.remove(edit self, at: Size, leaf_limit: LeafLimit) {
   claim @is_sound() and @items() == (old self).items().without(at)
   claim (old self).height() - 1 <= @height() <= (old self).height()
   claim @longest_leaf() <= max((old self).longest_leaf(), leaf_limit)
+  decreases @height()
 
   match edit self {
     :leaf(items) => _ = items.remove(at)
     :branch(branch) => {
+      branch.check_height()
       middle = branch.left.size()
       if at < middle {
         branch.left.remove(at, leaf_limit)
@@ -257,6 +317,9 @@ fn rotated_left<T: Plain + Equal>(take node: Node<T>) -> Node<T> {
 }
 
 fn joined<T: Plain + Equal>(take left: Node<T>, pivot: T, take right: Node<T>) -> Node<T> {
+  proved require left.size() + right.size() <= max_size
+  proved require max(left.height(), right.height()) < max_height
+
   size = left.size() + right.size()
   height = max(left.height(), right.height()) + 1
   :branch(Box.of(Branch { left, right, pivot, size, height }))
@@ -264,6 +327,8 @@ fn joined<T: Plain + Equal>(take left: Node<T>, pivot: T, take right: Node<T>) -
 
 // Takes a branch apart, undoing `joined`.
 fn sides<T: Plain + Equal>(take node: Node<T>) -> (Node<T>, T, Node<T>) {
+  proved require node is :branch(_)
+
   :branch(branch) = take node else panic("only a branch is tall enough to rotate")
   Branch { left, right, pivot, .. } = take branch.value
   (left, pivot, right)
@@ -291,6 +356,8 @@ spec fn Node.longest_leaf(self) -> Int {
 // Every branch is balanced, has items on both sides, and has the right size, pivot and height.
 spec fn Node.is_sound(self) -> Bool {
   claim if result { @size() == @items().size }
+  claim if result and @size() > 0 { @size() >= 1 << (@height() / 2) }
+  claim if result { @height() <= 113 }
 
   match self {
     :leaf(_) => true

@@ -16,15 +16,18 @@ pub fn matching_slots<S: Ordered + Copy + Owned>(keys: Index<S>, wanted: Pattern
   claim is_within_rarest_count(Pattern.matches.calls.size, keys, wanted.pieces)
   claim before Pattern<S>.matches(_, key) { has_rarest_piece(key, keys, wanted.pieces) }
 
-  var slots = candidates(keys, wanted.pieces)
-  slots.retain(slot => wanted.matches(keys.key(slot)))
-  keys.sort_by_key(edit slots)
-  prove every j in 0..slots.size {
-    every i in 0..j { keys.key_at(slots[i]) != keys.key_at(slots[j]) }
-  } by {
-    index.keys_are_distinct(keys, slots[i], slots[j])
+  possible = candidates(keys, wanted.pieces)
+  var slots = List<Slot>()
+  for at, slot in possible {
+    invariant slots.all_distinct(each => each)
+    invariant every other: Slot {
+      slots.has(other) == (possible[..at].has(other) and is_match(keys, other, wanted.pieces))
+    }
+
+    if wanted.matches(keys.key(slot)) { slots.push(slot) }
   }
 
+  keys.sort_by_key(edit slots)
   slots
 }
 
@@ -102,6 +105,8 @@ pub spec fn has_rarest_piece<S: Ordered + Copy + Owned>(
   keys: Index<S>,
   pieces: [List<S>],
 ) -> Bool {
+  opaque
+
   if pieces.size == 1 { return key == pieces[0] }
   any piece: Prefix<S> {
     is_a_piece(piece, pieces)

@@ -92,7 +92,7 @@ proof fn run_has_the_right_keys<S: Ordered + Copy + Owned>(
   }
 }
 
-pub proof fn keys_are_distinct<S: Ordered + Copy + Owned>(index: Index<S>, a: Slot, b: Slot) {
+proof fn keys_are_distinct<S: Ordered + Copy + Owned>(index: Index<S>, a: Slot, b: Slot) {
   require index.is_used(a), index.is_used(b), a != b
   claim index.key_at(a) != index.key_at(b)
 
