@@ -57,15 +57,14 @@ These are from bench/main.stet, with a million part codes of about 14 bytes, whi
 Adding or removing a key takes one search of the tree for each symbol, and a comparison reads as far as two rotations agree. So long repeats take quadratic time: adding and removing a key of a million random bytes takes 2 s, but one of 100,000 equal bytes takes 7 s.
 
 ## What's proved
-For maps from `u8`, `Int` or `Text` symbols to `Int` values, and for every call that returns:
+The proofs are for maps from `u8`, `Int` or `Text` symbols to `Int` values, from `u8` to an optional or to a record that holds floats, from `Char` to `Text`, and from a record to a value that can't be copied.
 - Each search returns exactly the matching keys, each once, in ascending order and with its value.
 - The pieces of a pattern never share a symbol.
 - `put` and `remove` return the old value, change only that key, and keep the size right.
+- `get` finds the stored value, and an edit through it changes only that key.
 - The index holds every rotation of every key and nothing else, so a removed key leaves none behind. Its tree stays balanced, and no leaf of it holds more than 128 rotations.
 - `matching` only tries its pattern on keys that have its rarest piece. It, `starting_with`, `ending_with` and `containing` each try no more keys than the number of times that piece occurs.
 - Every call ends, and none panics unless memory runs out or `of_pieces` is given no pieces.
 - None of this makes an exception for any symbol.
-
-That `get` finds the stored value, and that an edit through it changes only that key, is proved for `u8` symbols.
 
 It's only tested that other types of symbol and value work, and that the memory of removed keys is reused. The tests compare the package with a Map that's searched by a plain matcher. `of_pieces` checks at run time that it has a piece, and panics if it doesn't. Times are only measured.

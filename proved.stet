@@ -11,14 +11,27 @@ import ./inner/pattern
 import ./inner/rotation { Prefix, Rotation }
 
 // `get` returns a place, so it can't have claims of its own.
-pub fn read_value(map: FragmentMap<u8, Int>, key: [u8]) -> Int? {
-  claim result == map.value_of(key)
+fn read_value<S: Key + Ordered + Copy + Owned, V: Owned>(
+  map: FragmentMap<S, V>,
+  key: [S],
+) -> read V? {
+  from map
+  claim identical(result, map.value_of(key))
 
   map.get(key)
 }
 
-pub fn edit_value(edit map: FragmentMap<u8, Int>, key: [u8], new_value: Int) {
-  claim map.value_of(key) == if (old map).has(key) { some(new_value) } else { none }
+fn edit_value<S: Key + Ordered + Copy + Owned, V: Owned>(
+  edit map: FragmentMap<S, V>,
+  key: [S],
+  take new_value: V,
+) {
+  claim if (old map).has(key) {
+    identical(map.value_of(key), some(old new_value))
+  } else {
+    map.value_of(key) is none
+  }
+
   claim map.differs_only_at(key, old map)
 
   if edit map.get(key) is some(value) { value = new_value }
@@ -75,24 +88,76 @@ pub proof fn rotations_are_occurrences(key: [u8], offset: Size, piece: [u8], end
 
 // A generic function is proved for the types that it's called with, so these make every call.
 
+pub data Stop { line: Int, name: Text }
+Stop is Ordered
+
+pub data Part { name: Text, prices: List<F64> }
+pub unique type Ticket { number: Int }
+
 pub fn with_bytes(edit map: FragmentMap<u8, Int>, key: [u8], wildcard: u8) {
-  call_everything(edit map, key, wildcard)
+  call_everything(edit map, key, wildcard, 0, 1)
 }
 
 pub fn with_numbers(edit map: FragmentMap<Int, Int>, key: [Int], wildcard: Int) {
-  call_everything(edit map, key, wildcard)
+  call_everything(edit map, key, wildcard, 0, 1)
 }
 
 pub fn with_words(edit map: FragmentMap<Text, Int>, key: [Text], wildcard: Text) {
-  call_everything(edit map, key, wildcard)
+  call_everything(edit map, key, wildcard, 0, 1)
 }
 
-fn call_everything<S: Key + Ordered + Copy + Owned>(
-  edit map: FragmentMap<S, Int>,
+pub fn with_text_values(
+  edit map: FragmentMap<Char, Text>,
+  key: [Char],
+  wildcard: Char,
+  a: Text,
+  b: Text,
+) {
+  call_everything(edit map, key, wildcard, a, b)
+}
+
+// A float needn't equal itself.
+pub fn with_record_values(
+  edit map: FragmentMap<u8, Part>,
+  key: [u8],
+  wildcard: u8,
+  a: Part,
+  b: Part,
+) {
+  call_everything(edit map, key, wildcard, a, b)
+}
+
+// A stored none mustn't be taken for a missing key.
+pub fn with_optional_values(
+  edit map: FragmentMap<u8, Int?>,
+  key: [u8],
+  wildcard: u8,
+  a: Int?,
+  b: Int?,
+) {
+  call_everything(edit map, key, wildcard, a, b)
+}
+
+pub fn with_unique_values(
+  edit map: FragmentMap<Stop, Ticket>,
+  key: [Stop],
+  wildcard: Stop,
+  take a: Ticket,
+  take b: Ticket,
+) {
+  call_everything(edit map, key, wildcard, a, b)
+}
+
+fn call_everything<S: Key + Ordered + Copy + Owned, V: Owned>(
+  edit map: FragmentMap<S, V>,
   key: [S],
   wildcard: S,
+  take first: V,
+  take second: V,
 ) {
-  if map.has(key) { map.remove(key) } else { map.put(key, 0) }
+  _ = if map.has(key) { map.remove(key) } else { map.put(key, first) }
+  edit_value(edit map, key, second)
+  _ = (read_value(map, key), map.size(), map.is_empty())
   _ = (map.starting_with(key), map.ending_with(key), map.containing(key), map.entries())
   if map.matching(Pattern.parse(key, wildcard)).is_empty() { map = FragmentMap.new() }
 }
