@@ -1,3 +1,4 @@
+import arrays
 import random
 import ./inner/model { Letter, Word }
 
@@ -112,43 +113,142 @@ test "the empty key is a key like any other" {
 
 // Compares a search with trying the plain matcher on every key.
 fn expect_plain_results(map: FragmentMap<u8, u8>, plain: Map<List<u8>, u8>, pieces: [List<u8>]) {
-  written = pieces.flat_map(piece => [none] + piece.map(symbol => some(symbol)))[1..].list()
-  expected = plain.filter_map((key, value) => {
-    if model.plainly_matches(written, key) { some((key.list(), value)) } else { none }
-  })
-
   found = map.matching(Pattern.of_pieces(pieces.map(piece => piece[..])))
-  expect found.map(entry => (entry.key.list(), copy entry.value)) == expected.sorted()
+  expect numbered(found, value => value) == plain_results(plain, pieces)
+}
+
+fn plain_results<S: Key + Ordered + Copy + Owned>(
+  plain: Map<List<S>, u8>,
+  pieces: [List<S>],
+) -> List<(List<S>, u8)> {
+  written = pieces.flat_map(piece => [none] + piece.map(symbol => some(symbol)))[1..].list()
+  plain
+    .filter_map((key, value) => {
+      if model.plainly_matches(written, key) { some((key.list(), value)) } else { none }
+    })
+    .sorted()
+}
+
+fn numbered<S: Copy + Owned, V>(
+  entries: [Entry<S, V>],
+  number_of: fn(V) -> u8,
+) -> List<(List<S>, u8)> {
+  entries.map(entry => (entry.key.list(), number_of(entry.value)))
 }
 
 type Piece = List<Letter> where it.size <= 2
 type Pieces = List<Piece> where 1 <= it.size <= 4
-type Step = put(Word, u8) | remove(Word) | remove_present(u8) | search(Pieces)
+type Step = put(Word, u8) | remove(Word) | remove_present(u8) | set_present(u8, u8) | search(Pieces)
 
-test "it behaves like a Map that's searched from end to end" (steps: List<Step>) {
-  var map = FragmentMap<u8, u8> { index: Index.new(leaf_limit: 3), values: [] }
-  var plain = Map<List<u8>, u8>()
+// Takes the steps in a map and in a plain Map. Each of a step's letters stands for one of the
+// symbols, and each of its numbers for a value, which the plain Map keeps as that number.
+fn expect_like_a_map<S: Key + Ordered + Copy + Owned, V: Owned>(
+  steps: [Step],
+  symbols: [S; 3],
+  value_of: fn(u8) -> V,
+  number_of: fn(V) -> u8,
+) {
+  var map = FragmentMap<S, V> { index: Index.new(leaf_limit: 3), values: [] }
+  var plain = Map<List<S>, u8>()
   for step in steps {
     match step {
-      :put(word, value) => {
-        key = model.spelled(word)
-        expect map.put(key, value) == plain.put(key, value)
+      :put(word, number) => {
+        key = spelled_in(symbols, word)
+        expect map.put(key, value_of(number)).map(value => number_of(value))
+          == plain.put(key, number)
       }
       :remove(word) => {
-        key = model.spelled(word)
-        expect map.remove(key) == plain.swap_remove(key)
+        key = spelled_in(symbols, word)
+        expect map.remove(key).map(value => number_of(value)) == plain.swap_remove(key)
       }
       :remove_present(pick) => if not plain.is_empty() {
         key = plain.keys()[Int(pick) % plain.size]
-        expect map.remove(key) == plain.swap_remove(key)
-        expect not map.has(key)
+        expect map.remove(key).map(value => number_of(value)) == plain.swap_remove(key)
+        expect not map.has(key) and map.get(key) is none
       }
-      :search(pieces) => expect_plain_results(map, plain, pieces.map(piece => model.spelled(piece)))
+      :set_present(pick, number) => if not plain.is_empty() {
+        key = plain.keys()[Int(pick) % plain.size]
+        if edit map.get(key) is some(value) { value = value_of(number) }
+        plain[key] = number
+      }
+      :search(words) => {
+        pieces = words.map(word => spelled_in(symbols, word))
+        found = map.matching(Pattern.of_pieces(pieces.map(piece => piece[..])))
+        expect numbered(found, number_of) == plain_results(plain, pieces)
+
+        piece = pieces[0]
+        expect numbered(map.starting_with(piece), number_of) == plain_results(plain, [piece, []])
+        expect numbered(map.ending_with(piece), number_of) == plain_results(plain, [[], piece])
+        expect numbered(map.containing(piece), number_of) == plain_results(plain, [[], piece, []])
+      }
     }
 
-    expect map.size() == plain.size
-    for key, value in plain { expect map.get(key) == value }
+    expect map.size() == plain.size and map.is_empty() == plain.is_empty()
+    for key, number in plain {
+      expect map.get(key) is some(value) and number_of(value) == number
+    }
   }
+
+  expect numbered(map.entries(), number_of) == plain_results(plain, [[], []])
+}
+
+fn spelled_in<S: Copy + Owned>(symbols: [S; 3], word: [Letter]) -> List<S> {
+  word.map(letter => copy symbols[Int(letter)])
+}
+
+test "it behaves like a Map that's searched from end to end" (steps: List<Step>) {
+  expect_like_a_map(
+    steps,
+    arrays.map(Letter.all, letter => letter.byte),
+    number => number,
+    value => value,
+  )
+}
+
+test "it behaves like a Map with the least and greatest numbers, and values that are none" (
+  steps: List<Step>,
+) {
+  expect_like_a_map<Int, u8?>(
+    steps,
+    [Int.max_value(), -1, Int.min_value()],
+    number => if number == 0 { none } else { some(number) },
+    value => value else 0,
+  )
+}
+
+// ["a", "a"], ["aa"] and ["aa", ""] are three different keys.
+test "it behaves like a Map with words that join alike, and values that are NaN" (
+  steps: List<Step>,
+) {
+  expect_like_a_map<Text, F64>(
+    steps,
+    ["aa", "", "a"],
+    number => if number == 0 { 0.0 / 0.0 } else { F64(number) },
+    value => if value.is_nan() { 0 } else { u8(value.to_int() else panic("it was a u8")) },
+  )
+}
+
+test "it behaves like a Map with characters, and values that own memory" (steps: List<Step>) {
+  expect_like_a_map<Char, Text>(
+    steps,
+    ['\u{10FFFF}', 'é', '\0'],
+    number => "x".repeat(Int(number)),
+    value => u8(value.size),
+  )
+}
+
+test "it behaves like a Map with records, and values that can't be copied" (steps: List<Step>) {
+  expect_like_a_map<Stop, Ticket>(
+    steps,
+    [Stop { line: 1, name: "Mill" }, Stop { line: 1, name: "" }, Stop { line: -2, name: "Mill" }],
+    number => Ticket { number },
+    ticket => u8(ticket.number),
+  )
+}
+
+test "it behaves like a Map with symbols that are lists or take no room" (steps: List<Step>) {
+  expect_like_a_map<List<u8>, u8>(steps, [[0], [], [0, 0]], number => number, value => value)
+  expect_like_a_map<(), u8>(steps, [(), (), ()], number => number, value => value)
 }
 
 test "every small pattern finds what the plain matcher does, before and after removals" {

@@ -4,7 +4,7 @@
 pub type Written = List<u8?>
 
 // Matches a symbol at a time, and tries every length for each wildcard.
-pub fn plainly_matches(written: [u8?], key: [u8]) -> Bool {
+pub fn plainly_matches<S: Equal>(written: [S?], key: [S]) -> Bool {
   [first, ..] = written else return key.is_empty()
   rest = written[1..]
   if first is some(symbol) {
