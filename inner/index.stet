@@ -141,11 +141,7 @@ pub fn Index.sort_by_key(self, edit slots: [Slot]) {
   }
 
   slots.sort_by(slot => key_in(@keys, slot))
-  prove every j in 0..slots.size {
-    every i in 0..j { @key_at(slots[i]) != @key_at(slots[j]) }
-  } by {
-    keys_are_distinct(self, slots[i], slots[j])
-  }
+  proof sorted_keys_ascend(self, slots)
 }
 
 // Returns where the cuts whose rotations start with a prefix begin and end.
@@ -260,6 +256,9 @@ spec fn is_in_a_key<S>(keys: Keys<S>, cut: Cut) -> Bool {
 
 spec fn spelled<S>(keys: Keys<S>, cut: Cut) -> Rotation<S> {
   key = stored_key(keys, cut.slot)
+
+  // No real key is this long, but a lemma's lists have no limit.
+  if key.size > Size.max_items() { return Rotation { tail: [], head: [] } }
   Rotation.of(key, min(cut.offset, key.size))
 }
 

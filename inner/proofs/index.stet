@@ -99,3 +99,16 @@ proof fn keys_are_distinct<S: Ordered + Copy + Owned>(index: Index<S>, a: Slot, 
   prove index.cuts.items().has(Cut { slot: a, offset: 0 })
   prove index.cuts.items().has(Cut { slot: b, offset: 0 })
 }
+
+proof fn sorted_keys_ascend<S: Ordered + Copy + Owned>(index: Index<S>, slots: [Slot]) {
+  require every slot in slots { index.is_used(slot) }, slots.all_distinct(slot => slot)
+  require every j in 0..slots.size {
+    every i in 0..j { index.key_at(slots[i]) <= index.key_at(slots[j]) }
+  }
+
+  claim every j in 0..slots.size {
+    every i in 0..j { index.key_at(slots[i]) < index.key_at(slots[j]) }
+  } by {
+    keys_are_distinct(index, slots[i], slots[j])
+  }
+}
