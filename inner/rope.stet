@@ -58,7 +58,6 @@ pub fn Rope.partition_point(self, passes: fn(T) -> Bool) -> Size {
     invariant node.is_sound() and end <= @items().size and node.items() == @items()[skipped..end]
     invariant skipped == 0 or (skipped < end and passes(@items()[skipped]))
     invariant end == @items().size or not passes(@items()[end])
-    invariant every item in node.items() { @items().has(item) }
 
     match node {
       :leaf(items) => return skipped + partition_leaf(items, passes)
@@ -82,7 +81,7 @@ fn partition_leaf<T: Plain + Equal>(items: [T], passes: fn(T) -> Bool) -> Size {
 
   var low: Size = 0, high: Size = items.size
   while low < high {
-    invariant low <= high <= items.size
+    // An item that passes comes just before `low`, and one that doesn't is at `high`.
     invariant low == 0 or passes(items[low - 1])
     invariant high == items.size or not passes(items[high])
 

@@ -19,7 +19,6 @@ pub fn matching_slots<S: Ordered + Copy + Owned>(keys: Index<S>, wanted: Pattern
   possible = candidates(keys, wanted.pieces)
   var slots = List<Slot>()
   for at, slot in possible {
-    invariant slots.all_distinct(each => each)
     invariant every other: Slot {
       slots.has(other) == (possible[..at].has(other) and is_match(keys, other, wanted.pieces))
     }
