@@ -57,7 +57,6 @@ These are from bench/main.stet, with a million part codes of about 14 bytes, whi
 Adding or removing a key takes one search of the tree for each symbol, and a comparison reads as far as two rotations agree. So long repeats take quadratic time: adding and removing a key of a million random bytes takes 2 s, but one of 100,000 equal bytes takes 7 s.
 
 ## What's proved
-The proofs are for maps from `u8`, `Int` or `Text` symbols to `Int` values, from `u8` to an optional or to a record that holds floats, from `Char` to `Text`, and from a record to a value that can't be copied.
 - Each search returns exactly the matching keys, each once, in ascending order and with its value.
 - The pieces of a pattern never share a symbol.
 - `put` and `remove` return the old value, change only that key, and keep the size right.
@@ -67,4 +66,15 @@ The proofs are for maps from `u8`, `Int` or `Text` symbols to `Int` values, from
 - Every call ends, and none panics unless memory runs out or `of_pieces` is given no pieces.
 - None of this makes an exception for any symbol.
 
-It's only tested that other types of symbol and value work, and that the memory of removed keys is reused. The tests compare the package with a Map that's searched by a plain matcher. `of_pieces` checks at run time that it has a piece, and panics if it doesn't. Times are only measured.
+### Where the proofs stop
+- They're for the seven types of map in proved.stet: from `u8`, `Int` or `Text` symbols to `Int` values, from `u8` to an optional or to a record that holds floats, from `Char` to `Text`, and from a record to a value that can't be copied. Your own `stet prove` proves the claims that it relies on again, for your types.
+- The limit on a search is about the keys that it tries its pattern on, and not about its other work. It goes by the index's count of a piece. That the index counts just the places where a key has the piece is proved only for `u8`.
+- A call's use of the stack is bounded, but its caller has to leave room for it.
+- They take the standard library's claims as given, including some that it doesn't prove, such as those that sorting relies on.
+
+## What's only tested or checked
+- The tests compare the package with a Map that's searched by a plain matcher, for seven types of symbol. Only tests check what `is_empty` returns, and that the memory of removed keys is reused.
+- test/costs.py shows that `put`, `remove`, `get` and a narrow search take at most twice the work in a map that's twenty times as large. Times are only measured.
+- test/floats_are_refused.sh shows that a map whose symbols are or hold floats doesn't compile.
+- slow/importers_can_prove.sh shows that a project that imports the package passes `stet prove`, for nine types of symbol. It takes over a minute, so `stet test --scripts` doesn't run it. Run it from this folder when you change a proof.
+- `of_pieces` checks at run time that it has a piece, and panics if it doesn't.
