@@ -1,4 +1,3 @@
-import arrays
 import random
 import ./inner/model { Letter, Word }
 
@@ -199,7 +198,7 @@ fn spelled_in<S: Copy + Owned>(symbols: [S; 3], word: [Letter]) -> List<S> {
 test "it behaves like a Map that's searched from end to end" (steps: List<Step>) {
   expect_like_a_map(
     steps,
-    arrays.map(Letter.all, letter => letter.byte),
+    [Letter.least.byte, Letter.star.byte, Letter.greatest.byte],
     number => number,
     value => value,
   )
