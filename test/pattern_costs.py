@@ -2,6 +2,7 @@
 # Shows that a long pattern, which may come from a stranger, adds to a call's work and doesn't
 # multiply it. Like costs.py, it goes by the work that `stet eval` counts.
 
+import itertools
 import json
 import subprocess
 import sys
@@ -19,6 +20,17 @@ def run(line):
 
 def each(choices):
     return f"each({', '.join(choices)})"
+
+
+def stretched_patterns(times):
+    """Returns every pattern in which up to three symbols are repeated between two short ends."""
+    units = ["".join(unit) for size in (1, 2, 3) for unit in itertools.product("ab*", repeat=size)]
+    return [
+        f'"{beginning}" + "{unit}".repeat({times}) + "{ending}"'
+        for beginning in ("", "*", "a*")
+        for unit in units
+        for ending in ("", "*", "b*", "*a", "*c*")
+    ]
 
 
 def searches(size, patterns):
@@ -39,4 +51,17 @@ def check_a_run_of_wildcards():
         sys.exit("a run of wildcards costs too much more than one")
 
 
+def check_long_patterns_among_many_keys():
+    """Once a pattern is longer than the keys, more of it only means more searches of the tree."""
+    short, long = stretched_patterns(15), stretched_patterns(150)
+
+    def added_work(size):
+        return [more - less for less, more in zip(searches(size, short), searches(size, long))]
+
+    for pattern, among_few, among_many in zip(long, added_work(10), added_work(100)):
+        if among_many > 2 * among_few:
+            sys.exit(f"{pattern} adds {among_few} units among 10 keys, and {among_many} among 100")
+
+
 check_a_run_of_wildcards()
+check_long_patterns_among_many_keys()
