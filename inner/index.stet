@@ -107,6 +107,7 @@ pub fn Index.remove(edit self, slot: Slot) {
 // Returns the number of rotations that start with a prefix, without visiting them.
 pub fn Index.count(self, prefix: Prefix<S>) -> Size {
   claim result == @occurrences(prefix)
+  claim result <= @occurrences(:inside([]))
 
   (start, end) = @span(prefix)
   end - start

@@ -45,6 +45,32 @@ pub fn Pattern.matches(self, symbols: [S]) -> Bool {
   rest.ends_with(@pieces[last])
 }
 
+// Returns a pattern that means the same, with one wildcard for each run of them. Each of its middle
+// pieces uses up a symbol, so trying it on a short key is quick however long the pattern is.
+pub fn simplified<S: Equal + Copy + Owned>(pattern: Pattern<S>) -> Pattern<S> {
+  claim every symbols: List<S> {
+    fits(result.pieces, symbols) == fits(pattern.pieces, symbols)
+  }
+
+  last = pattern.pieces.size - 1
+  var pieces = List<List<S>>()
+  for at, piece in pattern.pieces {
+    invariant (at == 0) == pieces.is_empty()
+    invariant every symbols: List<S> {
+      fits(pieces + pattern.pieces[at..], symbols) == fits(pattern.pieces, symbols)
+    }
+
+    if 0 < at < last and piece.is_empty() {
+      proof empty_middle_changes_nothing(pieces, pattern.pieces[at..])
+      continue
+    }
+
+    pieces.push(piece)
+  }
+
+  Pattern { pieces }
+}
+
 // Returns what follows the first occurrence of `piece`, or none if it doesn't occur.
 fn after_first<S: Equal>(symbols: [S], piece: [S]) -> [S]? {
   from symbols

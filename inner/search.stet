@@ -17,13 +17,14 @@ pub fn matching_slots<S: Ordered + Copy + Owned>(keys: Index<S>, wanted: Pattern
   claim before Pattern<S>.matches(_, key) { has_rarest_piece(key, keys, wanted.pieces) }
 
   possible = candidates(keys, wanted.pieces)
+  simple = pattern.simplified(wanted)
   var slots = List<Slot>()
   for at, slot in possible {
     invariant every other: Slot {
       slots.has(other) == (possible[..at].has(other) and is_match(keys, other, wanted.pieces))
     }
 
-    if wanted.matches(keys.key(slot)) { slots.push(slot) }
+    if simple.matches(keys.key(slot)) { slots.push(slot) }
   }
 
   keys.sort_by_key(edit slots)
@@ -70,6 +71,7 @@ fn rarest_prefix<S: Ordered + Copy + Owned>(keys: Index<S>, pieces: [List<S>]) -
   for at in 1..last {
     invariant is_a_piece(rarest, pieces) and fewest == keys.occurrences(rarest)
 
+    if pieces[at].is_empty() { continue }  // It's everywhere, so it can't be rarer.
     count = keys.count(:inside(pieces[at]))
     if count < fewest { (rarest, fewest) = (:inside(pieces[at]), count) }
   }

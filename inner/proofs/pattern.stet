@@ -96,3 +96,43 @@ pub proof fn lone_middle_is_anywhere<S: Equal>(pieces: [List<S>]) {
   require pieces.size == 3, pieces[0].size == 0, pieces[2].size == 0
   claim every symbols: List<S> { fits(pieces, symbols) == occurs_in(symbols, pieces[1]) }
 }
+
+proof fn empty_middle_changes_nothing<S: Equal>(before: [List<S>], after: [List<S>]) {
+  require before.size > 0, after.size > 1, after[0].size == 0
+  claim every symbols: List<S> {
+    fits(before + after, symbols) == fits(before + after[1..], symbols)
+  } by {
+    empty_middle_fits_anywhere(before, after, symbols)
+  }
+}
+
+proof fn empty_middle_fits_anywhere<S: Exact + Equal>(
+  before: [List<S>],
+  after: [List<S>],
+  symbols: [S],
+) {
+  require before.size > 0, after.size > 1, after[0].size == 0
+  claim fits(before + after, symbols) == fits(before + after[1..], symbols)
+
+  prove (before + after)[1..] == before[1..] + after
+  prove (before + after[1..])[1..] == before[1..] + after[1..]
+
+  if before.size > 1 {
+    prove every start in 0..=symbols.size {
+      fits(before[1..] + after, symbols[start..])
+        == fits(before[1..] + after[1..], symbols[start..])
+    } by {
+      empty_middle_fits_anywhere(before[1..], after, symbols[start..])
+    }
+  } else {
+    prove every start in 0..=symbols.size {
+      if fits(after[1..], symbols[start..]) { fits(after, symbols[start..]) }
+    }
+
+    prove every start in 0..=symbols.size {
+      if fits(after, symbols[start..]) {
+        any later in start..=symbols.size { fits(after[1..], symbols[later..]) }
+      }
+    }
+  }
+}
