@@ -63,5 +63,16 @@ def check_long_patterns_among_many_keys():
             sys.exit(f"{pattern} adds {among_few} units among 10 keys, and {among_many} among 100")
 
 
+def check_a_long_piece_that_nearly_matches():
+    (_, short), (_, long) = run(
+        "n = each(20_000, 80_000); "
+        'Pattern<u8>.parse("*" + "a".repeat(n / 2) + "b*", \'*\').matches("a".repeat(n))'
+    )
+    print(f"a near match takes {short} units of work, and {long} at four times the size")
+    if not 0 < long <= 5 * short:
+        sys.exit("a near match's work grows faster than its size")
+
+
 check_a_run_of_wildcards()
 check_long_patterns_among_many_keys()
+check_a_long_piece_that_nearly_matches()
