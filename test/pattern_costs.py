@@ -22,13 +22,17 @@ def each(choices):
     return f"each({', '.join(choices)})"
 
 
+def units(alphabet):
+    """Returns every word of one to three symbols."""
+    return ["".join(unit) for n in (1, 2, 3) for unit in itertools.product(alphabet, repeat=n)]
+
+
 def stretched_patterns(times):
     """Returns every pattern in which up to three symbols are repeated between two short ends."""
-    units = ["".join(unit) for size in (1, 2, 3) for unit in itertools.product("ab*", repeat=size)]
     return [
         f'"{beginning}" + "{unit}".repeat({times}) + "{ending}"'
         for beginning in ("", "*", "a*")
-        for unit in units
+        for unit in units("ab*")
         for ending in ("", "*", "b*", "*a", "*c*")
     ]
 
@@ -73,6 +77,26 @@ def check_a_long_piece_that_nearly_matches():
         sys.exit("a near match's work grows faster than its size")
 
 
+def check_repetitive_patterns_on_repetitive_keys():
+    """Trying a pattern on a key takes work in proportion to their sizes, however they repeat."""
+    shapes = ["*{0}c*", "*c{0}*", "*{0}c{0}*", "*{0}*{0}c*", "{0}*{0}c*{0}", "*{0}c", "*c{0}"]
+    for shape in shapes:
+        # Words are compared one at a time, so a quadratic search shows at a small size.
+        short, long = (
+            run(
+                f"""part = {each(f'"{unit}"' for unit in units("ab"))}.repeat({times}); """
+                f'written = "{shape.format("{part}")}".bytes.map(byte => "{{byte}}"); '
+                'key = part.repeat(4).bytes.map(byte => "{byte}"); '
+                f'Pattern<Text>.parse(written, "{ord("*")}").matches(key)'
+            )
+            for times in (200, 800)
+        )
+        for unit, (_, less), (_, more) in zip(units("ab"), short, long):
+            if not 0 < more <= 5 * less:
+                sys.exit(f"{shape} of {unit} takes {less} units, and {more} at four times the size")
+
+
 check_a_run_of_wildcards()
 check_long_patterns_among_many_keys()
 check_a_long_piece_that_nearly_matches()
+check_repetitive_patterns_on_repetitive_keys()
