@@ -4,6 +4,11 @@
 
 part proofs/pattern
 
+import ./piece_search
+
+// Up to this size, trying a piece at each position is quicker than building a table for it.
+const max_short_piece = 16
+
 // Literal pieces, with a wildcard between each piece and the next. A wildcard stands for any run of
 // symbols, even an empty one. So `a*b*` has the pieces "a", "b" and "".
 pub type Pattern<S: Equal + Copy + Owned> { pub readonly pieces: List<List<S>> }
@@ -79,6 +84,12 @@ fn after_first<S: Equal>(symbols: [S], piece: [S]) -> [S]? {
     is_first_at(symbols, piece, start) and rest == symbols[start + piece.size..]
   } else {
     every start in 0..=symbols.size { not occurs_at(symbols, piece, start) }
+  }
+
+  if piece.size > max_short_piece {
+    proof whole_overlaps_are_occurrences(symbols, piece)
+    start = try piece_search.first_start(symbols, piece)
+    return symbols[start + piece.size..]
   }
 
   for start in 0..symbols.size - piece.size + 1 {

@@ -136,3 +136,10 @@ proof fn empty_middle_fits_anywhere<S: Exact + Equal>(
     }
   }
 }
+
+proof fn whole_overlaps_are_occurrences<S: Exact + Equal>(symbols: [S], piece: [S]) {
+  claim every start in 0..=symbols.size {
+    occurs_at(symbols, piece, start)
+      == piece_search.overlaps(symbols, start + piece.size, piece, piece.size)
+  }
+}
