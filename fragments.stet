@@ -33,7 +33,11 @@ pub fn FragmentMap.new() -> FragmentMap<S, V> {
 // Returns the number of keys.
 pub fn FragmentMap.size(self) -> Size { @index.size() }
 
-pub fn FragmentMap.is_empty(self) -> Bool { @size() == 0 }
+pub fn FragmentMap.is_empty(self) -> Bool {
+  claim result == every key: List<S> { @value_of(key) is none }
+
+  @size() == 0
+}
 
 pub fn FragmentMap.has(self, key: [S]) -> Bool {
   claim result == (@value_of(key) is not none)

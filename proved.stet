@@ -32,7 +32,7 @@ fn edit_value<S: Key + Ordered + Copy + Owned, V: Owned>(
     map.value_of(key) is none
   }
 
-  claim map.differs_only_at(key, old map)
+  claim map.differs_only_at(key, old map) and map.size() == (old map).size()
 
   if edit map.get(key) is some(value) { value = new_value }
 }

@@ -17,9 +17,10 @@ pub type Index<S: Ordered + Copy + Owned> { keys: Keys<S>, vacant: List<Slot>, c
   // There's a cut for each offset of each key, from 0 to the key's size, and there are no others.
   claim every cut: Cut { @cuts.items().has(cut) == is_in_a_key(@keys, cut) }
   claim is_in_order(@keys, @cuts.items())
-  // A vacant slot has no key, and is listed once.
+  // The vacant slots are exactly those that have no key, and each is listed once.
   claim every slot in @vacant { slot < @keys.size and @keys[slot] is none }
   claim @vacant.all_distinct(slot => slot)
+  claim @vacant.size + @keys.count(key => key is not none) == @keys.size
 
 pub fn Index.new(leaf_limit: LeafLimit = rope.default_leaf_limit) -> Index<S> {
   claim result.size() == 0 and result.slot_count() == 0
@@ -29,6 +30,9 @@ pub fn Index.new(leaf_limit: LeafLimit = rope.default_leaf_limit) -> Index<S> {
 
 // Returns the number of keys.
 pub fn Index.size(self) -> Size {
+  claim result == @keys.count(key => key is not none)
+  claim (result == 0) == every slot in 0..@slot_count() { not @is_used(slot) }
+
   proof pigeonhole_in_range(@vacant, slot => slot, 0, @keys.size)
   @keys.size - @vacant.size
 }
