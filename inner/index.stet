@@ -68,6 +68,9 @@ pub fn Index.add(edit self, key: [S]) -> Slot {
   claim result <= (old self).slot_count()
     and @slot_count() == max((old self).slot_count(), result + 1)
 
+  // There are never more slots than the most keys that the index has held at once.
+  claim @slot_count() == max((old self).slot_count(), @size())
+
   slot = @vacant.pop() else @keys.size
   if slot == @keys.size { @keys.push(none) }
   @keys[slot] = key.list()

@@ -1,6 +1,7 @@
 #!/usr/bin/env python3
-# Shows that a call costs little more in a large map than in a small one. It goes by the work that
-# `stet eval` counts, which is the same on every run, however busy the machine is.
+# Shows that a call costs little more in a large map than in a small one, and that memory is in
+# proportion to the keys. It goes by what `stet eval` counts, which is the same on every run, however
+# busy the machine is.
 
 import json
 import subprocess
@@ -11,6 +12,10 @@ SMALL, LARGE = 500, 10_000
 # A search of the tree is under one and a half times as long in the large map. Anything that reads
 # or shifts the whole index is twenty times as long.
 MAX_GROWTH = 2
+
+# A rotation is two 8-byte numbers. The rest is for spare room in the leaves, the tree's branches,
+# and the keys and values themselves.
+MAX_BYTES_PER_SYMBOL = 48
 
 
 def like(pattern):
@@ -38,17 +43,21 @@ CALLS = {
 }
 
 
-def run(size, call):
-    """Fills a map and makes the call. Returns the call's result, and the work of both."""
-    line = (
-        "var map = FragmentMap<u8, Int>.new(); "
-        f'for n in 0..{size} {{ map.put("part-{{n.zero_pad(5)}}-steel", n) }}; {call}'
-    )
+def evaluate(line):
     command = ["stet", "eval", "fragments.stet", "--cost", "--json", line]
     report = subprocess.run(command, stdout=subprocess.PIPE, check=True).stdout
     [case] = json.loads(report)["lines"][0]["cases"]
     if case["ending"] != "finished":
-        sys.exit(f"{call} didn't finish among {size} keys: {case}")
+        sys.exit(f"{line} didn't finish: {case}")
+    return case
+
+
+def run(size, call):
+    """Fills a map and makes the call. Returns the call's result, and the work of both."""
+    case = evaluate(
+        "var map = FragmentMap<u8, Int>.new(); "
+        f'for n in 0..{size} {{ map.put("part-{{n.zero_pad(5)}}-steel", n) }}; {call}'
+    )
     return case["results"][-1], case["work"]
 
 
@@ -67,3 +76,16 @@ for call in CALLS:
     print(f"{call}: {small} units of work among {SMALL} keys, and {large} among {LARGE}")
     if not 0 < large <= MAX_GROWTH * small:
         sys.exit(f"{call} costs too much more in the large map")
+
+# Each map holds 40,000 symbols, and all of its keys are replaced four times.
+for key_size in (20, 2000):
+    count = 40_000 // key_size
+    key = f"(turn * {count} + n).zero_pad(5).repeat({key_size // 5})"
+    peak = evaluate(
+        "var map = FragmentMap<u8, Int>.new(); for turn in 0..5 { "
+        f"for n in 0..{count} {{ map.put({key}, n) }}; "
+        f"for n in 0..{count} {{ map.remove({key}) }} }}; map.size()"
+    )["peak_bytes"]
+    print(f"{count} keys of {key_size} symbols take {peak} bytes")
+    if not 0 < peak <= MAX_BYTES_PER_SYMBOL * count * key_size:
+        sys.exit("that's too much memory")
