@@ -76,7 +76,7 @@ fn is_listed(entries: [Entry<u8, Int>], key: [u8]) -> Bool {
 
 // The index counts a piece by the rotations that start with it. This shows that those are just the
 // places where a key has the piece, so a slip in `starts_with` can't loosen the limit on a search.
-pub proof fn rotations_are_occurrences(key: [u8], offset: Size, piece: [u8], ending: [u8]) {
+proof fn rotations_are_occurrences<S: Equal>(key: [S], offset: Size, piece: [S], ending: [S]) {
   spec turned = Rotation.of(key, offset)
 
   require offset <= key.size
@@ -155,6 +155,7 @@ fn call_everything<S: Key + Ordered + Copy + Owned, V: Owned>(
   take first: V,
   take second: V,
 ) {
+  proof rotations_are_occurrences(key, 0, key, key)  // This has it proved for each type of symbol.
   _ = if map.has(key) { map.remove(key) } else { map.put(key, first) }
   edit_value(edit map, key, second)
   _ = (read_value(map, key), map.size(), map.is_empty())
