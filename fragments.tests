@@ -250,6 +250,17 @@ test "it behaves like a Map with symbols that are lists or take no room" (steps:
   expect_like_a_map<(), u8>(steps, [(), (), ()], number => number, value => value)
 }
 
+data Tree { label: Int, children: List<Tree> }
+Tree is Ordered
+
+// The prover doesn't know the order of a recursive type, so only this test covers one.
+test "it behaves like a Map with symbols that are trees" (steps: List<Step>) {
+  leaf = Tree { label: 0, children: [] }
+  twig = Tree { label: 0, children: [leaf] }
+  bough = Tree { label: 0, children: [twig, leaf] }
+  expect_like_a_map<Tree, u8>(steps, [bough, leaf, twig], number => number, value => value)
+}
+
 test "every small pattern finds what the plain matcher does, before and after removals" {
   var map = FragmentMap<u8, u8>.new(), plain = Map<List<u8>, u8>()
   keys = model.all_words("abc", 4)
