@@ -23,6 +23,7 @@ fn main() {
 
   time_long_key("random", List.filled_by(1_000_000, _ => u8(rng.below(256))))
   time_long_key("repeated", List.filled(100_000, u8('a')))
+  time_similar_keys(List.filled_by(400_000, _ => u8(rng.below(256))))
 }
 
 fn time_each(name: Str, codes: [Text], works: fn(Str) -> Bool) {
@@ -50,4 +51,13 @@ fn time_long_key(kind: Str, key: [u8]) {
   map.put(key, 1)
   if map.containing(key[10..20]).size != 1 or map.remove(key) != 1 { panic("a long key was lost") }
   Console.print("put, find and remove {key.size} {kind} bytes: {Clock.monotonic() - start}")
+}
+
+fn time_similar_keys(common: [u8]) {
+  var map = FragmentMap<u8, Int>.new()
+  for ending in ["1", "2"] {
+    start = Clock.monotonic()
+    map.put(concat([common, ending]), 1)
+    Console.print("put key {ending} with {common.size} shared bytes: {Clock.monotonic() - start}")
+  }
 }
