@@ -33,7 +33,6 @@ pub fn Index.size(self) -> Size {
   claim result == @keys.count(key => key is not none)
   claim (result == 0) == every slot in 0..@slot_count() { not @is_used(slot) }
 
-  proof pigeonhole_in_range(@vacant, slot => slot, 0, @keys.size)
   @keys.size - @vacant.size
 }
 

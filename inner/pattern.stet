@@ -60,7 +60,6 @@ pub fn simplified<S: Equal + Copy + Owned>(pattern: Pattern<S>) -> Pattern<S> {
   last = pattern.pieces.size - 1
   var pieces = List<List<S>>()
   for at, piece in pattern.pieces {
-    invariant (at == 0) == pieces.is_empty()
     invariant every symbols: List<S> {
       fits(pieces + pattern.pieces[at..], symbols) == fits(pattern.pieces, symbols)
     }

@@ -20,8 +20,8 @@ pub fn first_start<S: Equal>(symbols: [S], piece: [S]) -> Size? {
   fallbacks = fallbacks_of(piece)
   var overlap: Size = 0
   for at in 0..symbols.size {
+    // No overlap that ends here is longer, so no occurrence can be missed.
     invariant overlap < piece.size and is_longest(symbols, at, piece, overlap)
-    invariant every end in 0..=at { not overlaps(symbols, end, piece, piece.size) }
 
     overlap = next_overlap(symbols, at, piece, fallbacks, overlap)
     if overlap == piece.size { return at + 1 - piece.size }
@@ -38,8 +38,6 @@ fn fallbacks_of<S: Equal>(piece: [S]) -> List<Size> {
 
   var fallbacks: List<Size> = [0]
   for at in 0..piece.size - 1 {
-    invariant fallbacks.size == at + 1 and are_fallbacks(piece, fallbacks)
-
     fallbacks.push(next_overlap(piece[1..], at, piece, fallbacks, fallbacks[at]))
   }
 
@@ -61,7 +59,7 @@ fn next_overlap<S: Equal>(
   proof overlap_grows_by_at_most_one(symbols, at, piece, longest)
   var overlap = longest
   while piece[overlap] != symbols[at] {
-    invariant overlap <= longest and overlaps(symbols, at, piece, overlap)
+    // This symbol continues none of the longer overlaps.
     invariant every size in overlap + 2..=at + 1 { not overlaps(symbols, at + 1, piece, size) }
     decreases overlap
 

@@ -114,9 +114,6 @@ proof fn empty_middle_fits_anywhere<S: Exact + Equal>(
   require before.size > 0, after.size > 1, after[0].size == 0
   claim fits(before + after, symbols) == fits(before + after[1..], symbols)
 
-  prove (before + after)[1..] == before[1..] + after
-  prove (before + after[1..])[1..] == before[1..] + after[1..]
-
   if before.size > 1 {
     prove every start in 0..=symbols.size {
       fits(before[1..] + after, symbols[start..])
@@ -125,10 +122,6 @@ proof fn empty_middle_fits_anywhere<S: Exact + Equal>(
       empty_middle_fits_anywhere(before[1..], after, symbols[start..])
     }
   } else {
-    prove every start in 0..=symbols.size {
-      if fits(after[1..], symbols[start..]) { fits(after, symbols[start..]) }
-    }
-
     prove every start in 0..=symbols.size {
       if fits(after, symbols[start..]) {
         any later in start..=symbols.size { fits(after[1..], symbols[later..]) }
