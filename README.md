@@ -30,7 +30,7 @@ demo/main.stet is a longer program. Build it with `stet build demo/main.stet -o 
 | `containing(fragment)` | Finds keys that have the fragment anywhere, even at an end. |
 | `matching(pattern)` | Finds keys that match a pattern from end to end. |
 
-A search returns a list of entries, each with a `key` and a `value` that are borrowed from the map. It lists each key once, in ascending order. The empty key is a key like any other, and an empty fragment is in every key.
+A search returns a list of entries, each with a `key` and a `value` that are borrowed from the map. It lists each key once, in ascending order. The empty key is a key like any other, and an empty fragment is in every key. To remove what a search found, copy its keys first, with `.map(entry => entry.key.list())`.
 
 ## Patterns
 A wildcard stands for any run of symbols, even an empty one. Pieces match in order and never overlap, so `ab*ba` finds `abba` but not `aba`. A pattern with no wildcard finds just that key. No symbol is reserved:
@@ -49,32 +49,39 @@ These are from bench/main.stet, with a million part codes of about 14 bytes, whi
 
 | Call | Time |
 |-|-|
-| `put` of a new key, or `remove` | 50 µs |
-| `get` | 3 µs |
-| A search that finds 15 to 250 keys | 20 to 90 µs, where a scan of every key takes 2 to 16 ms |
-| A search that finds a quarter of the keys | 37 ms, where a scan takes 3 ms and doesn't sort |
+| `put` of a new key, or `remove` | 35 µs |
+| `get` | 2 µs |
+| A search that finds 15 to 250 keys | 20 to 90 µs, where a scan of every key takes 3 to 20 ms |
+| A search that finds a quarter of the keys | 42 ms, where a scan takes 8 ms and doesn't sort |
 
-Adding or removing a key takes one search of the tree for each symbol, and a comparison reads as far as two rotations agree. So long repeats take quadratic time: adding and removing a key of a million random bytes takes 2 s, but one of 100,000 equal bytes takes 7 s.
+Adding or removing a key takes one search of the tree for each symbol, and a comparison reads as far as two rotations agree. So a long stretch that repeats, within a key or between two keys, takes quadratic time. Adding and removing a key of a million random bytes takes 1.4 s, but one of 100,000 equal bytes takes 7 s. Adding a key of 400,000 random bytes takes 0.2 s, and then one that differs only in its last byte takes 6 s. **If keys come from strangers, limit their length.**
+
+A search reads its pattern and counts the pieces once. A run of wildcards costs about what one does, and trying a pattern on a key takes time in proportion to the key's length.
 
 ## What's proved
 - Each search returns exactly the matching keys, each once, in ascending order and with its value.
 - The pieces of a pattern never share a symbol.
 - `put` and `remove` return the old value, change only that key, and keep the size right.
+- `size` is the number of keys, and `is_empty` is true just when there are none.
 - `get` finds the stored value, and an edit through it changes only that key.
 - The index holds every rotation of every key and nothing else, so a removed key leaves none behind. Its tree stays balanced, and no leaf of it holds more than 128 rotations.
+- A removed key's slot is reused, so the map never has more slots than the most keys that it has held at once.
 - `matching` only tries its pattern on keys that have its rarest piece. It, `starting_with`, `ending_with` and `containing` each try no more keys than the number of times that piece occurs.
 - Every call ends, and none panics unless memory runs out or `of_pieces` is given no pieces.
 - None of this makes an exception for any symbol.
 
 ### Where the proofs stop
 - They're for the seven types of map in proved.stet: from `u8`, `Int` or `Text` symbols to `Int` values, from `u8` to an optional or to a record that holds floats, from `Char` to `Text`, and from a record to a value that can't be copied. Your own `stet prove` proves the claims that it relies on again, for your types.
-- The limit on a search is about the keys that it tries its pattern on, and not about its other work. It goes by the index's count of a piece. That the index counts just the places where a key has the piece is proved only for `u8`.
+- That fails if your symbol is a recursive type, such as a tree, because the prover doesn't know that its `<` is an order. The map works, but your `stet prove` won't pass, so number such symbols and use the numbers.
+- A module that says `must not panic` can't call the map, because the proof that it doesn't panic isn't passed on to importers. `must only panic explicitly` works.
+- The limit on a search is about the keys that it tries its pattern on, and not about its other work.
 - A call's use of the stack is bounded, but its caller has to leave room for it.
 - They take the standard library's claims as given, including some that it doesn't prove, such as those that sorting relies on.
 
 ## What's only tested or checked
-- The tests compare the package with a Map that's searched by a plain matcher, for seven types of symbol. Only tests check what `is_empty` returns, and that the memory of removed keys is reused.
-- test/costs.py shows that `put`, `remove`, `get` and a narrow search take at most twice the work in a map that's twenty times as large. Times are only measured.
+- The tests compare the package with a Map that's searched by a plain matcher, for eight types of symbol.
+- test/costs.py shows that `put`, `remove`, `get` and a narrow search take at most twice the work in a map that's twenty times as large. It also shows that keys of 20 or 2,000 bytes take at most 48 bytes for each of theirs, as they come and go. Times are only measured.
+- test/pattern_costs.py shows that a longer pattern doesn't multiply the work for each key, and that matching takes linear work on repetitive patterns and keys.
 - test/floats_are_refused.sh shows that a map whose symbols are or hold floats doesn't compile.
 - slow/importers_can_prove.sh shows that a project that imports the package passes `stet prove`, for nine types of symbol. It takes over a minute, so `stet test --scripts` doesn't run it. Run it from this folder when you change a proof.
 - `of_pieces` checks at run time that it has a piece, and panics if it doesn't.
