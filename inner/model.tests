@@ -14,6 +14,17 @@ pub fn plainly_matches<S: Equal>(written: [S?], key: [S]) -> Bool {
   plainly_matches(rest, key) or (not key.is_empty() and plainly_matches(written, key[1..]))
 }
 
+// The same for a pattern with blanks. Each place that isn't a wildcard lists all that it allows.
+pub fn plainly_fills<S: Equal>(places: [List<S>?], key: [S]) -> Bool {
+  [first, ..] = places else return key.is_empty()
+  rest = places[1..]
+  if first is some(allowed) {
+    return not key.is_empty() and allowed.has(key[0]) and plainly_fills(rest, key[1..])
+  }
+
+  plainly_fills(rest, key) or (not key.is_empty() and plainly_fills(places, key[1..]))
+}
+
 pub fn stars_as_wildcards(text: [u8]) -> Written {
   text.map(symbol => if symbol == '*' { none } else { some(symbol) })
 }

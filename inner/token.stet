@@ -1,0 +1,46 @@
+// A pattern written out in full, as it has to be to match its blanks.
+
+import ./blank { Blank }
+
+pub type Token<S: Equal + Copy + Owned> = plain(S) | blank(Blank<S>) | wildcard
+
+// Returns true if the tokens match the whole of `symbols`.
+//
+// When they stop matching, the latest wildcard takes one more symbol. An earlier one never has to,
+// so no token is tried twice on the same symbol.
+pub fn matches<S: Equal + Copy + Owned>(tokens: [Token<S>], symbols: [S]) -> Bool {
+  // These are the first token and the first symbol after the latest wildcard, or 0 before any.
+  var first = 0, start = 0
+  loop {
+    size = matched_size(tokens[first..], symbols[start..])
+    if tokens.get(first + size) is some(:wildcard) {
+      first += size + 1
+      start += size
+    } else if start + size == symbols.size {
+      return first + size == tokens.size
+    } else if first > 0 {
+      start += 1
+    } else {
+      return false
+    }
+  }
+}
+
+// Returns how many of the first tokens each take the symbol at the same position.
+fn matched_size<S: Equal + Copy + Owned>(tokens: [Token<S>], symbols: [S]) -> Size {
+  most = min(tokens.size, symbols.size)
+  for at in 0..most {
+    if not tokens[at].takes(symbols[at]) { return at }
+  }
+
+  most
+}
+
+// Returns true if the token stands for exactly one symbol, which may be this one.
+fn Token.takes(self, symbol: S) -> Bool {
+  match self {
+    :plain(own) => own == symbol
+    :blank(blank) => blank.allows(symbol)
+    :wildcard => false
+  }
+}
