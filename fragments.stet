@@ -2,12 +2,19 @@
 
 pub module
 
+import ./inner/blank
 import ./inner/index { Index, Slot }
 import ./inner/pattern
 import ./inner/search
+import ./inner/token
 
-// Literal pieces with wildcards between them. Make one with `Pattern.parse` or `Pattern.of_pieces`.
+// Plain symbols, wildcards and blanks. Make one with `Pattern.of_parts`, or if it has no blanks,
+// with `Pattern.parse` or `Pattern.of_pieces`.
 pub type Pattern<S: Equal + Copy + Owned> = pattern.Pattern<S>
+
+// What `Pattern.of_parts` takes, and what a choice among those parts lists.
+pub type PatternPart<S> = token.Part<S>
+pub type ChoiceMember<S> = blank.Member<S>
 
 // A map from sequences of symbols, S, to values, V. Text can be passed for a sequence of u8.
 //
@@ -77,7 +84,7 @@ pub fn FragmentMap.remove(edit self, key: [S]) -> ignorable V? {
 // ascending order.
 pub fn FragmentMap.matching(self, wanted: Pattern<S>) -> List<Entry<S, V>> {
   from self
-  claim @is_answer(result, key => pattern.fits(wanted.pieces, key))
+  claim @is_answer(result, key => wanted.accepts(key))
   claim @checks_few_keys(wanted.pieces)
   claim before pattern.Pattern<S>.matches(_, key) {
     search.has_rarest_piece(key, @index, wanted.pieces)

@@ -110,6 +110,22 @@ test "the empty key is a key like any other" {
   expect listed(map.entries()) == "a"
 }
 
+test "a pattern of whole numbers is built from parts" {
+  trillion = 1_000_000_000_000
+  keys: List<List<Int>> = [[], [7], [7, -3], [7, 0], [7, trillion, 9]]
+  var map = FragmentMap<Int, Int>.new()
+  for key in keys { map.put(key, 0) }
+
+  expect built(map, [:plain([7]), :one_of([:range(0, trillion)]), :wildcard]) == keys[3..]
+  expect built(map, [:plain([7]), :one_of([:range(5, -5)])]).is_empty()
+  expect built(map, [:outside([])]) == [[7]] and built(map, [:one_of([])]).is_empty()
+  expect built(map, []) == [[]]
+}
+
+fn built(map: FragmentMap<Int, Int>, parts: [PatternPart<Int>]) -> List<List<Int>> {
+  map.matching(Pattern.of_parts(parts)).map(entry => entry.key.list())
+}
+
 // Compares a search with trying the plain matcher on every key.
 fn expect_plain_results(map: FragmentMap<u8, u8>, plain: Map<List<u8>, u8>, pieces: [List<u8>]) {
   found = map.matching(Pattern.of_pieces(pieces.map(piece => piece[..])))
@@ -137,7 +153,15 @@ fn numbered<S: Copy + Owned, V>(
 
 type Piece = List<Letter> where it.size <= 2
 type Pieces = List<Piece> where 1 <= it.size <= 4
-type Step = put(Word, u8) | remove(Word) | remove_present(u8) | set_present(u8, u8) | search(Pieces)
+type Parts = List<PatternPart<Letter>> where it.size <= 5
+
+type Step =
+  | put(Word, u8)
+  | remove(Word)
+  | remove_present(u8)
+  | set_present(u8, u8)
+  | search(Pieces)
+  | search_by_parts(Parts)
 
 // Takes the steps in a map and in a plain Map. Each of a step's letters stands for one of the
 // symbols, and each of its numbers for a value, which the plain Map keeps as that number.
@@ -180,6 +204,13 @@ fn expect_like_a_map<S: Key + Ordered + Copy + Owned, V: Owned>(
         expect numbered(map.ending_with(piece), number_of) == plain_results(plain, [[], piece])
         expect numbered(map.containing(piece), number_of) == plain_results(plain, [[], piece, []])
       }
+      :search_by_parts(lettered) => {
+        parts = lettered.map(part => part_in(symbols, part))
+        places = parts.flat_map(part => model.places_of(part, symbols))
+        expected = plain.map((key, number) => (key.list(), number)).sorted()
+        expect numbered(map.matching(Pattern.of_parts(parts)), number_of)
+          == expected.filter(entry => model.plainly_fills(places, entry.0))
+      }
     }
 
     expect map.size() == plain.size and map.is_empty() == plain.is_empty()
@@ -193,6 +224,23 @@ fn expect_like_a_map<S: Key + Ordered + Copy + Owned, V: Owned>(
 
 fn spelled_in<S: Copy + Owned>(symbols: [S; 3], word: [Letter]) -> List<S> {
   word.map(letter => copy symbols[Int(letter)])
+}
+
+fn part_in<S: Copy + Owned>(symbols: [S; 3], part: PatternPart<Letter>) -> PatternPart<S> {
+  match part {
+    :plain(word) => :plain(spelled_in(symbols, word))
+    :any_symbol => :any_symbol
+    :one_of(members) => :one_of(members.map(member => member_in(symbols, member)))
+    :outside(members) => :outside(members.map(member => member_in(symbols, member)))
+    :wildcard => :wildcard
+  }
+}
+
+fn member_in<S: Copy + Owned>(symbols: [S; 3], member: ChoiceMember<Letter>) -> ChoiceMember<S> {
+  match member {
+    :symbol(letter) => :symbol(symbols[Int(letter)])
+    :range(low, high) => :range(symbols[Int(low)], symbols[Int(high)])
+  }
 }
 
 test "it behaves like a Map that's searched from end to end" (steps: List<Step>) {

@@ -1,5 +1,8 @@
 // Slow, plain versions of the spec's rules, for the other tests to compare with.
 
+import ./blank { Member }
+import ./token { Part }
+
 // A pattern written out in full, in which none is a wildcard.
 pub type Written = List<u8?>
 
@@ -23,6 +26,24 @@ pub fn plainly_fills<S: Equal>(places: [List<S>?], key: [S]) -> Bool {
   }
 
   plainly_fills(rest, key) or (not key.is_empty() and plainly_fills(places, key[1..]))
+}
+
+// Writes out a part as places, for keys that have only the symbols in `alphabet`.
+pub fn places_of<S: Ordered + Copy + Owned>(part: Part<S>, alphabet: [S]) -> List<List<S>?> {
+  match part {
+    :plain(symbols) => symbols.map(symbol => some([symbol]))
+    :any_symbol => [alphabet.list()]
+    :one_of(members) => [alphabet.filter(symbol => is_listed(members, symbol))]
+    :outside(members) => [alphabet.filter(symbol => not is_listed(members, symbol))]
+    :wildcard => [none]
+  }
+}
+
+fn is_listed<S: Ordered>(members: [Member<S>], symbol: S) -> Bool {
+  members.any(member => match member {
+    :symbol(listed) => listed == symbol
+    :range(low, high) => not (symbol < low or high < symbol)
+  })
 }
 
 pub fn stars_as_wildcards(text: [u8]) -> Written {

@@ -1,24 +1,31 @@
 // Wildcard patterns over any type of symbol.
 //
-// A pattern keeps only the pieces between its wildcards, so it has no need for a special symbol.
+// A pattern keeps its wildcards and blanks apart from its symbols, so no symbol is special.
 
 part proofs/pattern
 
 import ./piece_search
+import ./token { Part, Token }
 
 // Up to this size, trying a piece at each position is quicker than building a table for it.
 const max_short_piece = 16
 
 // Literal pieces, with a wildcard between each piece and the next. A wildcard stands for any run of
 // symbols, even an empty one. So `a*b*` has the pieces "a", "b" and "".
-pub type Pattern<S: Equal + Copy + Owned> { pub readonly pieces: List<List<S>> }
-  where pieces.size > 0
+//
+// A blank ends a piece too, so `a?b*` has the same pieces, and its tokens narrow what they match.
+pub type Pattern<S: Equal + Copy + Owned> {
+  pub readonly pieces: List<List<S>>,
+  tokens: List<Token<S>>? = none,  // Only a pattern that has a blank needs these.
+} where pieces.size > 0
+
+Pattern is Equal
 
 // Returns the pattern that has a wildcard between each of these pieces and the next. Every symbol
 // in a piece stands for itself. Begin or end with an empty piece to leave that end open.
 pub fn Pattern.of_pieces(pieces: [[S]]) -> Pattern<S> {
   require pieces.size > 0
-  claim result.pieces == pieces
+  claim result.pieces == pieces and result.tokens is none
 
   Pattern { pieces: pieces.map(piece => piece.list()) }
 }
@@ -26,13 +33,35 @@ pub fn Pattern.of_pieces(pieces: [[S]]) -> Pattern<S> {
 // Returns the pattern in which each `wildcard` among the symbols is a wildcard. To search for that
 // symbol itself, choose another wildcard or use `of_pieces`.
 pub fn Pattern.parse(symbols: [S], wildcard: S) -> Pattern<S> {
-  claim result.pieces == symbols.split_where(symbol => symbol == wildcard)
+  claim result.pieces == symbols.split_where(symbol => symbol == wildcard) and result.tokens is none
 
   Pattern.of_pieces(symbols.split_where(symbol => symbol == wildcard))
 }
 
+// Returns the pattern that has these parts, in order. With none, it matches only the empty key.
+pub fn Pattern.of_parts<S: Key + Ordered>(parts: [Part<S>]) -> Pattern<S> {
+  Pattern.of_tokens(parts.flat_map(token.of_part))
+}
+
+fn Pattern.of_tokens(tokens: [Token<S>]) -> Pattern<S> {
+  var pieces: List<List<S>> = [[]]
+  for next in tokens {
+    if next is :plain(symbol) { pieces[pieces.size - 1].push(symbol) } else { pieces.push([]) }
+  }
+
+  if not tokens.any(next => next is :blank(_)) { return Pattern { pieces } }
+  Pattern { pieces, tokens: tokens.list() }
+}
+
 // Returns true if the pattern matches the whole of `symbols`.
 pub fn Pattern.matches(self, symbols: [S]) -> Bool {
+  claim result == @accepts(symbols)
+
+  @pieces_match(symbols) and (@tokens is not some(tokens) or token.matches(tokens, symbols))
+}
+
+// Returns true if the pattern would match with a wildcard in place of each blank.
+fn Pattern.pieces_match(self, symbols: [S]) -> Bool {
   claim result == fits(@pieces, symbols)
 
   last = @pieces.size - 1
@@ -53,9 +82,7 @@ pub fn Pattern.matches(self, symbols: [S]) -> Bool {
 // Returns a pattern that means the same, with one wildcard for each run of them. Each of its middle
 // pieces uses up a symbol, so trying it on a short key is quick however long the pattern is.
 pub fn simplified<S: Equal + Copy + Owned>(pattern: Pattern<S>) -> Pattern<S> {
-  claim every symbols: List<S> {
-    fits(result.pieces, symbols) == fits(pattern.pieces, symbols)
-  }
+  claim every symbols: List<S> { result.accepts(symbols) == pattern.accepts(symbols) }
 
   last = pattern.pieces.size - 1
   var pieces = List<List<S>>()
@@ -72,7 +99,7 @@ pub fn simplified<S: Equal + Copy + Owned>(pattern: Pattern<S>) -> Pattern<S> {
     pieces.push(piece)
   }
 
-  Pattern { pieces }
+  Pattern { pieces, tokens: pattern.tokens }
 }
 
 // Returns what follows the first occurrence of `piece`, or none if it doesn't occur.
@@ -98,7 +125,12 @@ fn after_first<S: Equal>(symbols: [S], piece: [S]) -> [S]? {
   none
 }
 
-// What it means to match: the symbols are the pieces in order, with any run between each two.
+// What it means to match.
+pub spec fn Pattern.accepts(self, symbols: [S]) -> Bool {
+  fits(@pieces, symbols) and (@tokens is not some(tokens) or token.fits(tokens, symbols))
+}
+
+// Whether the symbols are the pieces in order, with any run between each two.
 pub spec fn fits<S: Exact + Equal>(pieces: [List<S>], symbols: [S]) -> Bool {
   if pieces.size <= 1 { return pieces.size == 1 and symbols == pieces[0] }
   occurs_at(symbols, pieces[0], 0)

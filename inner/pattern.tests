@@ -49,3 +49,15 @@ test "pieces on both sides of the short limit agree with the plain matcher" {
     }
   }
 }
+
+test "plain parts join up, and without a blank they make the pattern that `parse` does" {
+  built = Pattern<u8>.of_parts([:plain(['a']), :plain([]), :plain(['?', 'b']), :wildcard])
+  expect built == Pattern<u8>.parse("a?b*", '*')
+}
+
+type Signal = stop | go | caution
+
+test "a pattern without blanks works for symbols that have no order" {
+  pattern = Pattern<Signal>.parse([:go, :caution, :stop], :caution)
+  expect pattern.matches([:go, :go, :stop]) and not pattern.matches([:stop, :go])
+}

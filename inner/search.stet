@@ -8,7 +8,7 @@ import ./rotation { Prefix, Rotation }
 
 // Returns the slots of the keys that match, each once, in ascending order of key.
 pub fn matching_slots<S: Ordered + Copy + Owned>(keys: Index<S>, wanted: Pattern<S>) -> List<Slot> {
-  claim every slot: Slot { result.has(slot) == is_match(keys, slot, wanted.pieces) }
+  claim every slot: Slot { result.has(slot) == is_match(keys, slot, wanted) }
   claim every j in 0..result.size {
     every i in 0..j { keys.key_at(result[i]) < keys.key_at(result[j]) }
   }
@@ -16,12 +16,12 @@ pub fn matching_slots<S: Ordered + Copy + Owned>(keys: Index<S>, wanted: Pattern
   claim is_within_rarest_count(Pattern.matches.calls.size, keys, wanted.pieces)
   claim before Pattern<S>.matches(_, key) { has_rarest_piece(key, keys, wanted.pieces) }
 
-  possible = candidates(keys, wanted.pieces)
+  possible = candidates(keys, wanted)
   simple = pattern.simplified(wanted)
   var slots = List<Slot>()
   for at, slot in possible {
     invariant every other: Slot {
-      slots.has(other) == (possible[..at].has(other) and is_match(keys, other, wanted.pieces))
+      slots.has(other) == (possible[..at].has(other) and is_match(keys, other, wanted))
     }
 
     if simple.matches(keys.key(slot)) { slots.push(slot) }
@@ -32,23 +32,23 @@ pub fn matching_slots<S: Ordered + Copy + Owned>(keys: Index<S>, wanted: Pattern
 }
 
 // Returns slots that include those of all the matching keys, with none of them twice.
-fn candidates<S: Ordered + Copy + Owned>(keys: Index<S>, pieces: [List<S>]) -> List<Slot> {
-  require pieces.size > 0
+fn candidates<S: Ordered + Copy + Owned>(keys: Index<S>, wanted: Pattern<S>) -> List<Slot> {
   claim every slot: Slot {
-    if is_match(keys, slot, pieces) { result.has(slot) }
+    if is_match(keys, slot, wanted) { result.has(slot) }
   }
 
   claim (every slot in result { keys.is_used(slot) }) and result.all_distinct(slot => slot)
-  claim is_within_rarest_count(result.size, keys, pieces)
-  claim every slot in result { has_rarest_piece(keys.key_at(slot), keys, pieces) }
+  claim is_within_rarest_count(result.size, keys, wanted.pieces)
+  claim every slot in result { has_rarest_piece(keys.key_at(slot), keys, wanted.pieces) }
 
+  pieces = wanted.pieces
   if pieces.size == 1 {
     return if keys.find(pieces[0]) is some(slot) { [slot] } else { [] }
   }
 
   rarest = rarest_prefix(keys, pieces)
   prove every slot: Slot {
-    if is_match(keys, slot, pieces) { rarest.is_found_in(keys.key_at(slot)) }
+    if is_match(keys, slot, wanted) { rarest.is_found_in(keys.key_at(slot)) }
   } by {
     match_has_the_prefix(pieces, rarest, keys.key_at(slot))
   }
@@ -82,9 +82,9 @@ fn rarest_prefix<S: Ordered + Copy + Owned>(keys: Index<S>, pieces: [List<S>]) -
 pub spec fn is_match<S: Ordered + Copy + Owned>(
   keys: Index<S>,
   slot: Slot,
-  pieces: [List<S>],
+  wanted: Pattern<S>,
 ) -> Bool {
-  keys.is_used(slot) and fits(pieces, keys.key_at(slot))
+  keys.is_used(slot) and wanted.accepts(keys.key_at(slot))
 }
 
 // Whether the number is no more than how often the pattern's ends, or any of its middle pieces,

@@ -5,7 +5,7 @@ fn checked(text: Str) -> Size {
     _ = keys.add("part-{n.zero_pad(2)}-{if n < 3 { "brass" } else { "steel" }}")
   }
 
-  candidates(keys, Pattern<u8>.parse(text, '*').pieces).size
+  candidates(keys, Pattern<u8>.parse(text, '*')).size
 }
 
 test checked {

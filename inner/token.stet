@@ -1,8 +1,26 @@
 // A pattern written out in full, as it has to be to match its blanks.
 
-import ./blank { Blank }
+import ./blank { Blank, Member }
 
 pub type Token<S: Equal + Copy + Owned> = plain(S) | blank(Blank<S>) | wildcard
+
+// What a caller builds a pattern from. All but `plain` and `wildcard` are blanks.
+pub type Part<S> =
+  | plain(List<S>)
+  | any_symbol
+  | one_of(List<Member<S>>)
+  | outside(List<Member<S>>)
+  | wildcard
+
+pub fn of_part<S: Key + Ordered + Copy + Owned>(part: Part<S>) -> List<Token<S>> {
+  match part {
+    :plain(symbols) => symbols.map(symbol => :plain(symbol))
+    :any_symbol => [:blank(Blank.any_symbol())]
+    :one_of(members) => [:blank(Blank.new(members, is_outside: false))]
+    :outside(members) => [:blank(Blank.new(members, is_outside: true))]
+    :wildcard => [:wildcard]
+  }
+}
 
 // Returns true if the tokens match the whole of `symbols`.
 //
@@ -42,5 +60,15 @@ fn Token.takes(self, symbol: S) -> Bool {
     :plain(own) => own == symbol
     :blank(blank) => blank.allows(symbol)
     :wildcard => false
+  }
+}
+
+// What it means to match: each token takes its own symbols, in order, and none is left over.
+pub spec fn fits<S: Equal + Copy + Owned>(tokens: [Token<S>], symbols: [S]) -> Bool {
+  if tokens.size == 0 { return symbols.size == 0 }
+  if tokens[0] is :wildcard {
+    any start in 0..=symbols.size { fits(tokens[1..], symbols[start..]) }
+  } else {
+    symbols.size > 0 and tokens[0].takes(symbols[0]) and fits(tokens[1..], symbols[1..])
   }
 }
