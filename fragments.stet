@@ -85,10 +85,8 @@ pub fn FragmentMap.remove(edit self, key: [S]) -> ignorable V? {
 pub fn FragmentMap.matching(self, wanted: Pattern<S>) -> List<Entry<S, V>> {
   from self
   claim @is_answer(result, key => wanted.accepts(key))
-  claim @checks_few_keys(wanted.pieces)
-  claim before pattern.Pattern<S>.matches(_, key) {
-    search.has_rarest_piece(key, @index, wanted.pieces)
-  }
+  claim search.is_within_rarest_count(pattern.Pattern.matches.calls.size, @index, wanted)
+  claim before pattern.Pattern<S>.matches(_, key) { search.has_rarest_piece(key, @index, wanted) }
 
   search.matching_slots(@index, wanted).map(slot => @entry(slot))
 }
@@ -187,5 +185,5 @@ pub spec fn FragmentMap.is_answer(
 // Whether the search has checked no more keys than the number of times that the rarest of these
 // pieces occurs.
 pub spec fn FragmentMap.checks_few_keys(self, pieces: [List<S>]) -> Bool {
-  search.is_within_rarest_count(pattern.Pattern.matches.calls.size, @index, pieces)
+  search.is_within_every_count(pattern.Pattern.matches.calls.size, @index, pieces, has_blank: false)
 }

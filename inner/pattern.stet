@@ -53,6 +53,8 @@ fn Pattern.of_tokens(tokens: [Token<S>]) -> Pattern<S> {
   Pattern { pieces, tokens: tokens.list() }
 }
 
+internal fn Pattern.has_blank(self) -> Bool { @tokens is not none }
+
 // Returns true if the pattern matches the whole of `symbols`.
 pub fn Pattern.matches(self, symbols: [S]) -> Bool {
   claim result == @accepts(symbols)

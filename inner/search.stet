@@ -13,8 +13,8 @@ pub fn matching_slots<S: Ordered + Copy + Owned>(keys: Index<S>, wanted: Pattern
     every i in 0..j { keys.key_at(result[i]) < keys.key_at(result[j]) }
   }
 
-  claim is_within_rarest_count(Pattern.matches.calls.size, keys, wanted.pieces)
-  claim before Pattern<S>.matches(_, key) { has_rarest_piece(key, keys, wanted.pieces) }
+  claim is_within_rarest_count(Pattern.matches.calls.size, keys, wanted)
+  claim before Pattern<S>.matches(_, key) { has_rarest_piece(key, keys, wanted) }
 
   possible = candidates(keys, wanted)
   simple = pattern.simplified(wanted)
@@ -38,19 +38,19 @@ fn candidates<S: Ordered + Copy + Owned>(keys: Index<S>, wanted: Pattern<S>) -> 
   }
 
   claim (every slot in result { keys.is_used(slot) }) and result.all_distinct(slot => slot)
-  claim is_within_rarest_count(result.size, keys, wanted.pieces)
-  claim every slot in result { has_rarest_piece(keys.key_at(slot), keys, wanted.pieces) }
+  claim is_within_rarest_count(result.size, keys, wanted)
+  claim every slot in result { has_rarest_piece(keys.key_at(slot), keys, wanted) }
 
   pieces = wanted.pieces
   if pieces.size == 1 {
     return if keys.find(pieces[0]) is some(slot) { [slot] } else { [] }
   }
 
-  rarest = rarest_prefix(keys, pieces)
+  rarest = rarest_prefix(keys, wanted)
   prove every slot: Slot {
     if is_match(keys, slot, wanted) { rarest.is_found_in(keys.key_at(slot)) }
   } by {
-    match_has_the_prefix(pieces, rarest, keys.key_at(slot))
+    match_has_the_prefix(wanted, rarest, keys.key_at(slot))
   }
 
   keys.slots(rarest)
@@ -58,18 +58,23 @@ fn candidates<S: Ordered + Copy + Owned>(keys: Index<S>, wanted: Pattern<S>) -> 
 
 // Returns the prefix for whichever of a pattern's pieces the fewest rotations start with. The two
 // ends count as one piece, since they meet once the pattern has been turned.
-fn rarest_prefix<S: Ordered + Copy + Owned>(keys: Index<S>, pieces: [List<S>]) -> Prefix<S> {
-  from pieces
-  require pieces.size > 1
-  claim is_a_piece(result, pieces)
-    and is_within_rarest_count(keys.occurrences(result), keys, pieces)
+fn rarest_prefix<S: Ordered + Copy + Owned>(keys: Index<S>, wanted: Pattern<S>) -> Prefix<S> {
+  from wanted
+  require wanted.pieces.size > 1
+  claim is_a_piece(result, wanted)
+    and is_within_rarest_count(keys.occurrences(result), keys, wanted)
 
+  pieces = wanted.pieces
   last = pieces.size - 1
   var rarest: Prefix<S> = :across(pieces[last], pieces[0])
   if last == 1 { return rarest }
-  var fewest = keys.count(rarest)
+  var fewest = if ends_are_a_piece(wanted) { keys.count(rarest) } else { Int.max_value() }
   for at in 1..last {
-    invariant is_a_piece(rarest, pieces) and fewest == keys.occurrences(rarest)
+    invariant if fewest == Int.max_value() {
+      not ends_are_a_piece(wanted) and every piece in pieces[..at] { piece.is_empty() }
+    } else {
+      is_a_piece(rarest, wanted) and fewest == keys.occurrences(rarest)
+    }
 
     if pieces[at].is_empty() { continue }  // It's everywhere, so it can't be rarer.
     count = keys.count(:inside(pieces[at]))
@@ -77,6 +82,13 @@ fn rarest_prefix<S: Ordered + Copy + Owned>(keys: Index<S>, pieces: [List<S>]) -
   }
 
   rarest
+}
+
+// Every key has two empty ends. Without a blank they still count, since trying every key is quicker
+// than visiting a piece that occurs more often than that. A key may cost far more to try with one.
+fn ends_are_a_piece<S: Ordered + Copy + Owned>(wanted: Pattern<S>) -> Bool {
+  pieces = wanted.pieces
+  not (wanted.has_blank() and pieces[0].is_empty() and pieces[pieces.size - 1].is_empty())
 }
 
 pub spec fn is_match<S: Ordered + Copy + Owned>(
@@ -87,16 +99,26 @@ pub spec fn is_match<S: Ordered + Copy + Owned>(
   keys.is_used(slot) and wanted.accepts(keys.key_at(slot))
 }
 
-// Whether the number is no more than how often the pattern's ends, or any of its middle pieces,
-// occur. A pattern with no wildcard is a whole key, which occurs at most once.
 pub spec fn is_within_rarest_count<S: Ordered + Copy + Owned>(
   number: Int,
   keys: Index<S>,
+  wanted: Pattern<S>,
+) -> Bool {
+  is_within_every_count(number, keys, wanted.pieces, wanted.has_blank())
+}
+
+// Whether the number is no more than how often the pattern's ends, or any of its middle pieces,
+// occur. A pattern with no wildcard or blank is a whole key, which occurs at most once.
+pub spec fn is_within_every_count<S: Ordered + Copy + Owned>(
+  number: Int,
+  keys: Index<S>,
   pieces: [List<S>],
+  has_blank: Bool,
 ) -> Bool {
   last = pieces.size - 1
   if last <= 0 { return number <= 1 }
-  number <= keys.occurrences(:across(pieces[last], pieces[0]))
+  skips_ends = has_blank and pieces[0].size == 0 and pieces[last].size == 0
+  (skips_ends or number <= keys.occurrences(:across(pieces[last], pieces[0])))
     and every at in 1..last { number <= keys.occurrences(:inside(pieces[at])) }
 }
 
@@ -104,14 +126,14 @@ pub spec fn is_within_rarest_count<S: Ordered + Copy + Owned>(
 pub spec fn has_rarest_piece<S: Ordered + Copy + Owned>(
   key: [S],
   keys: Index<S>,
-  pieces: [List<S>],
+  wanted: Pattern<S>,
 ) -> Bool {
   opaque
 
-  if pieces.size == 1 { return key == pieces[0] }
+  if wanted.pieces.size == 1 { return key == wanted.pieces[0] }
   any piece: Prefix<S> {
-    is_a_piece(piece, pieces)
+    is_a_piece(piece, wanted)
       and piece.is_found_in(key)
-      and is_within_rarest_count(keys.occurrences(piece), keys, pieces)
+      and is_within_rarest_count(keys.occurrences(piece), keys, wanted)
   }
 }

@@ -2,19 +2,26 @@
 
 part of search
 
-spec fn is_a_piece<S: Equal>(prefix: Prefix<S>, pieces: [List<S>]) -> Bool {
+spec fn is_a_piece<S: Ordered + Copy + Owned>(prefix: Prefix<S>, wanted: Pattern<S>) -> Bool {
+  pieces = wanted.pieces
   match prefix {
-    :inside(middle) => any piece in pieces { piece == middle }
-    :across(ending, beginning) =>
-      pieces.size > 1 and beginning == pieces[0] and ending == pieces[pieces.size - 1]
+    :inside(middle) => middle.size > 0 and any piece in pieces { piece == middle }
+    :across(ending, beginning) => pieces.size > 1
+      and beginning == pieces[0]
+      and ending == pieces[pieces.size - 1]
+      and (ends_are_a_piece(wanted) or every piece in pieces { piece.is_empty() })
   }
 }
 
-proof fn match_has_the_prefix<S: Equal>(pieces: [List<S>], prefix: Prefix<S>, key: [S]) {
-  require fits(pieces, key), is_a_piece(prefix, pieces)
+proof fn match_has_the_prefix<S: Ordered + Copy + Owned>(
+  wanted: Pattern<S>,
+  prefix: Prefix<S>,
+  key: [S],
+) {
+  require fits(wanted.pieces, key), is_a_piece(prefix, wanted)
   claim prefix.is_found_in(key)
 
-  pattern.match_has_every_piece(pieces, key)
+  pattern.match_has_every_piece(wanted.pieces, key)
 
   // The key is cut where its ending starts. The beginning fits before that, as the two don't
   // overlap.
