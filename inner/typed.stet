@@ -1,0 +1,152 @@
+// Reads a pattern that someone has typed, such as `NUT-M[68]-*-A?`.
+
+import ./blank { Blank, Member }
+import ./token { Token }
+
+// The seven symbols that have a meaning in a typed pattern.
+pub type Marks<S: Equal + Copy + Owned> {
+  pub readonly wildcard: S,
+  pub readonly any_symbol: S,
+  pub readonly open: S,
+  pub readonly close: S,
+  pub readonly range: S,
+  pub readonly outside: S,
+  pub readonly escape: S,
+}
+  claim all_differ([@wildcard, @any_symbol, @open, @close, @range, @outside, @escape])
+
+pub data RepeatedMark {}
+
+RepeatedMark is Shown {
+  fn text(self) -> LogLine { "the seven marks must all differ" }
+}
+
+pub table MistakeKind | words: Str {
+  unclosed_choice     | "an unclosed choice"
+  empty_choice        | "an empty choice"
+  backward_range      | "a backward range"
+  unfinished_escape   | "an escape with nothing after it"
+}
+
+// The position is that of the choice's opening mark, or of the escape, in symbols from 0.
+pub data Mistake { kind: MistakeKind, position: Size }
+
+Mistake is Shown {
+  fn text(self) -> Text { "{@kind.words} at {@position}" }
+}
+
+pub fn Marks.new(
+  wildcard: S,
+  any_symbol: S,
+  open: S,
+  close: S,
+  range: S,
+  outside: S,
+  escape: S,
+) -> Marks<S> fails RepeatedMark {
+  claim succeeds == all_differ([wildcard, any_symbol, open, close, range, outside, escape])
+
+  all = [wildcard, any_symbol, open, close, range, outside, escape]
+  for at, mark in all {
+    if all[..at].has(mark) { fail RepeatedMark {} }
+  }
+
+  Marks { wildcard, any_symbol, open, close, range, outside, escape }
+}
+
+pub const byte_marks = Marks<u8> {
+  wildcard: '*',
+  any_symbol: '?',
+  open: '[',
+  close: ']',
+  range: '-',
+  outside: '!',
+  escape: '\\',
+}
+
+pub const char_marks = Marks<Char> {
+  wildcard: '*',
+  any_symbol: '?',
+  open: '[',
+  close: ']',
+  range: '-',
+  outside: '!',
+  escape: '\\',
+}
+
+// Returns what the text stands for, or fails with the first mistake that's met from the left.
+pub fn tokens<S: Key + Ordered + Copy + Owned>(text: [S], marks: Marks<S>) -> List<Token<S>>
+    fails Mistake {
+  var read_so_far = List<Token<S>>(), at: Size = 0
+  while at < text.size {
+    decreases text.size - at
+
+    (next, end) = token_at(text, at, marks)
+    read_so_far.push(next)
+    at = end
+  }
+
+  read_so_far
+}
+
+// This and the functions below return what starts at a position, and the position after it.
+fn token_at<S: Key + Ordered + Copy + Owned>(
+  text: [S],
+  at: Size,
+  marks: Marks<S>,
+) -> (Token<S>, Size) {
+  require at < text.size
+
+  if text[at] == marks.wildcard { return (:wildcard, at + 1) }
+  if text[at] == marks.any_symbol { return (:blank(Blank.any_symbol()), at + 1) }
+  if text[at] == marks.open { return choice_at(text, at, marks) }
+  (symbol, end) = symbol_at(text, at, marks)
+  (:plain(symbol), end)
+}
+
+fn choice_at<S: Key + Ordered + Copy + Owned>(
+  text: [S],
+  position: Size,
+  marks: Marks<S>,
+) -> (Token<S>, Size) {
+  require position < text.size
+
+  var at = position + 1, members = List<Member<S>>()
+  is_outside = at < text.size and text[at] == marks.outside
+  if is_outside { at += 1 }
+  while at < text.size and text[at] != marks.close {
+    decreases text.size - at
+
+    (member, end) = member_at(text, at, marks)
+    if member is :range(low, high) and high < low {
+      fail Mistake { kind: :backward_range, position }
+    }
+
+    members.push(member)
+    at = end
+  }
+
+  if at == text.size { fail Mistake { kind: :unclosed_choice, position } }
+  if members.is_empty() { fail Mistake { kind: :empty_choice, position } }
+  (:blank(Blank.new(members, is_outside)), at + 1)
+}
+
+fn member_at<S: Equal + Copy + Owned>(text: [S], at: Size, marks: Marks<S>) -> (Member<S>, Size) {
+  require at < text.size
+
+  (low, next) = symbol_at(text, at, marks)
+  is_range = next + 1 < text.size and text[next] == marks.range and text[next + 1] != marks.close
+  if not is_range { return (:symbol(low), next) }
+  (high, end) = symbol_at(text, next + 1, marks)
+  (:range(low, high), end)
+}
+
+fn symbol_at<S: Equal + Copy + Owned>(text: [S], at: Size, marks: Marks<S>) -> (S, Size) {
+  require at < text.size
+
+  if text[at] != marks.escape { return (text[at], at + 1) }
+  if at + 1 == text.size { fail Mistake { kind: :unfinished_escape, position: at } }
+  (text[at + 1], at + 2)
+}
+
+spec fn all_differ<S: Exact + Equal>(marks: [S]) -> Bool { marks.all_distinct(mark => mark) }
