@@ -7,14 +7,28 @@ import ./inner/index { Index, Slot }
 import ./inner/pattern
 import ./inner/search
 import ./inner/token
+import ./inner/typed
 
-// Plain symbols, wildcards and blanks. Make one with `Pattern.of_parts`, or if it has no blanks,
-// with `Pattern.parse` or `Pattern.of_pieces`.
+// Plain symbols, wildcards and blanks. Make one with `Pattern.typed` or `Pattern.of_parts`, or if
+// it has no blanks, with `Pattern.parse` or `Pattern.of_pieces`.
 pub type Pattern<S: Equal + Copy + Owned> = pattern.Pattern<S>
 
 // What `Pattern.of_parts` takes, and what a choice among those parts lists.
 pub type PatternPart<S> = token.Part<S>
 pub type ChoiceMember<S> = blank.Member<S>
+
+// The seven symbols that `Pattern.typed` gives a meaning to. `Marks.new` names your own, and fails
+// with `RepeatedMark` unless they all differ.
+pub type Marks<S: Equal + Copy + Owned> = typed.Marks<S>
+pub type RepeatedMark = typed.RepeatedMark
+
+// The marks * ? [ ] - ! \ for bytes, and for characters.
+pub const byte_marks: Marks<u8> = typed.byte_marks
+pub const char_marks: Marks<Char> = typed.char_marks
+
+// Why `Pattern.typed` refused a text, and where.
+pub type Mistake = typed.Mistake
+pub type MistakeKind = typed.MistakeKind
 
 // A map from sequences of symbols, S, to values, V. Text can be passed for a sequence of u8.
 //

@@ -110,6 +110,85 @@ test "the empty key is a key like any other" {
   expect listed(map.entries()) == "a"
 }
 
+fn typing(map: FragmentMap<u8, Int>, text: Str) -> Text {
+  listed(map.matching(Pattern.typed(text, byte_marks)))
+}
+
+test "codes are found by their shape, as the catalog changes" {
+  var map = catalog(["NUT-M10-A2", "NUT-M6-A2", "NUT-M7-A4", "NUT-M8-A4", "NUT-M8-SS"])
+  expect typing(map, "NUT-M[68]-A[24]") == "NUT-M6-A2 NUT-M8-A4"
+  expect typing(map, "NUT-M??-*") == "NUT-M10-A2"
+  expect typing(map, "*M[6-7]-*") == "NUT-M6-A2 NUT-M7-A4"
+  expect typing(map, "*[!0-9]") == "NUT-M8-SS"
+  map.remove("NUT-M6-A2")
+  map.put("NUT-M6-A4", 0)
+  expect typing(map, "NUT-M[68]-A[24]") == "NUT-M6-A4 NUT-M8-A4"
+}
+
+test "a blank takes one symbol, and shares it with no other part" {
+  map = catalog(["", "a", "aa", "aba", "ababa", "abba"])
+  expect typing(map, "?") == "a" and typing(map, "?*?") == "aa aba ababa abba"
+  expect typing(map, "a?*?a") == "ababa abba"
+  expect typing(map, "*a?a*") == "aba ababa" and typing(map, "a?a") == "aba"
+  expect map.matching(Pattern.typed("", byte_marks)).map(entry => entry.key.size) == [0]
+}
+
+test "marks can be searched for, and the older ways of making a pattern take them literally" {
+  map = catalog([`a!b`, `a*b`, `a-b`, `a?b`, `a\b`, `a]b`, `axb`])
+  expect typing(map, `a?b`) == `a!b a*b a-b a?b a\b a]b axb`
+  expect typing(map, `a\?b`) == `a?b` and typing(map, `a\\b`) == `a\b`
+  expect typing(map, `a]b`) == `a]b` and typing(map, `a[*?]b`) == `a*b a?b`
+  expect typing(map, `a[x!-]b`) == `a!b a-b axb`
+  expect typing(map, `a[w\-y\]]b`) == `a-b a]b`
+  expect typing(map, `a[!!-?]b`) == `a\b a]b axb`
+  expect like(map, `a?b`) == `a?b` and like(map, `a\b`) == `a\b` and like(map, `a[x]b`) == ""
+  expect listed(map.matching(Pattern.of_pieces(["a?", ""]))) == `a?b`
+}
+
+test "a key that's typed with each symbol escaped finds just itself" {
+  keys = model.all_words(`*?[]-!\`, 3) + List.filled_by(256, n => [u8(n), 0].list())
+  var map = FragmentMap<u8, Int>.new()
+  for at, key in keys { map.put(key, at) }
+  for at, key in keys {
+    text = key.flat_map(symbol => ['\\', symbol])
+    expect map.matching(Pattern.typed(text, byte_marks)).map(entry => copy entry.value) == [at]
+  }
+}
+
+test "a caller can name other marks, if they all differ" {
+  expect Marks<u8>.new('%', '?', '[', ']', '-', '!', '%') fails RepeatedMark {}
+
+  wanted = Pattern<u8>.typed("_*%", Marks.new('%', '_', '[', ']', '-', '!', '\\'))
+  expect wanted.matches("a*") and wanted.matches("a*bc")
+  expect not wanted.matches("ab") and not wanted.matches("*")
+
+  numbers = Pattern<Int>.typed(
+    [-3, -6, 1, -5, 9, -4, -2, -7, -1, -1],
+    Marks.new(-1, -2, -3, -4, -5, -6, -7),
+  )
+  expect numbers.matches([10, 0, -1, 4]) and not numbers.matches([5, 0, -1, 4])
+  expect not numbers.matches([10, 0, 4])
+}
+
+test "a blank is a character in a map of characters, and a byte in a map of bytes" {
+  var map = FragmentMap<Char, Text>.new()
+  for key in ["cafe", "caf\u{E9}"] { map.put(key.char_list(), key) }
+  for (text, expected) in [("caf?", "cafe caf\u{E9}"), ("caf[a-z]", "cafe")] {
+    found = map.matching(Pattern.typed(text.char_list(), char_marks))
+    expect found.map(entry => copy entry.value).join(" ") == expected
+  }
+
+  bytes = catalog(["cafe", "caf\u{E9}"])
+  expect typing(bytes, "caf?") == "cafe" and typing(bytes, "caf??") == "caf\u{E9}"
+}
+
+test "thirty wildcards with blanks don't try every way to split a key" {
+  key = "a".repeat(200)
+  map = catalog([key])
+  expect typing(map, "*a?".repeat(30) + "*[!a]") == ""
+  expect typing(map, "*a?".repeat(30) + "*[a]") == key
+}
+
 test "a pattern of whole numbers is built from parts" {
   trillion = 1_000_000_000_000
   keys: List<List<Int>> = [[], [7], [7, -3], [7, 0], [7, trillion, 9]]

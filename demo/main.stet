@@ -1,11 +1,16 @@
 // A program that uses the package: a parts catalog, and then routes made of numbered stops.
 
-import fragments { FragmentMap, Pattern }
+import fragments { FragmentMap, Pattern, byte_marks }
 
 data Part { name: Text, in_stock: Int }
 
 fn print_search(catalog: FragmentMap<u8, Part>, typed: Str) {
-  found = catalog.matching(Pattern.parse(typed, '*'))
+  wanted = Pattern<u8>.typed(typed, byte_marks) catch mistake {
+    Console.print("{typed} has {mistake}")
+    return
+  }
+
+  found = catalog.matching(wanted)
   Console.print("{typed} finds {found.size.with_noun("part", "parts")}")
   for entry in found {
     Console.print("  {entry.key.utf8_lossy()}: {entry.value.name}, {entry.value.in_stock} in stock")
@@ -19,6 +24,8 @@ fn main() {
   catalog.put("NUT-M8-SS", Part { name: "steel nut", in_stock: 300 })
   print_search(catalog, "BLT*SS")
   print_search(catalog, "*M8*S*")
+  print_search(catalog, "???-M[6-8]-??")
+  print_search(catalog, "NUT-M[68")
 
   // The catalog changes all day, and the next search sees it.
   catalog.remove("BLT-M8-40-SS")

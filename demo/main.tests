@@ -9,6 +9,9 @@ test "the demo prints what each search finds" {
     "*M8*S* finds 2 parts",
     "  BLT-M8-40-SS: steel bolt, 120 in stock",
     "  NUT-M8-SS: steel nut, 300 in stock",
+    "???-M[6-8]-?? finds 1 part",
+    "  NUT-M8-SS: steel nut, 300 in stock",
+    "NUT-M[68 has an unclosed choice at 5",
     "*M8*S* finds 1 part",
     "  NUT-M8-SS: steel nut, 250 in stock",
     "from stop 1 by way of 9 and back: the loop",

@@ -6,6 +6,7 @@ part proofs/pattern
 
 import ./piece_search
 import ./token { Part, Token }
+import ./typed { Marks, Mistake }
 
 // Up to this size, trying a piece at each position is quicker than building a table for it.
 const max_short_piece = 16
@@ -41,6 +42,12 @@ pub fn Pattern.parse(symbols: [S], wildcard: S) -> Pattern<S> {
 // Returns the pattern that has these parts, in order. With none, it matches only the empty key.
 pub fn Pattern.of_parts<S: Key + Ordered>(parts: [Part<S>]) -> Pattern<S> {
   Pattern.of_tokens(parts.flat_map(token.of_part))
+}
+
+// Reads a pattern that was typed with these marks, such as `M[68]-?*` with `byte_marks`. Fails with
+// the first mistake that's met from the left.
+pub fn Pattern.typed<S: Key + Ordered>(text: [S], marks: Marks<S>) -> Pattern<S> fails Mistake {
+  Pattern.of_tokens(typed.tokens(text, marks))
 }
 
 fn Pattern.of_tokens(tokens: [Token<S>]) -> Pattern<S> {

@@ -1,4 +1,4 @@
-import ./token { Part }
+import ./typed { byte_marks }
 
 // Returns the number of keys that a search has to check, among a hundred such as "part-42-steel".
 fn checked_for(wanted: Pattern<u8>) -> Size {
@@ -26,15 +26,7 @@ test checked {
   "**4**"           => 19
 }
 
-fn checked_with_blanks(text: Str) -> Size {
-  parts = text.bytes.map(symbol => match symbol {
-    '*' => Part<u8>.wildcard
-    '?' => :any_symbol
-    else => :plain([symbol])
-  })
-
-  checked_for(Pattern.of_parts(parts))
-}
+fn checked_with_blanks(text: Str) -> Size { checked_for(Pattern.typed(text, byte_marks)) }
 
 test checked_with_blanks {
   "?*?"           => 100
@@ -46,4 +38,17 @@ test checked_with_blanks {
   "p?zinc?l"      => 0
   // There are more e's than keys, but three keys have none.
   "*?e?*"         => 97
+}
+
+test "among 100,000 codes, a search with blanks tries only those with its rarest stretch" {
+  set_time_limit(120s)
+  var keys = Index<u8>.new()
+  for n in 0..100_000 { _ = keys.add("BLT-M8-{n.zero_pad(5)}-SS") }
+
+  middle = Pattern<u8>.typed("???-M?-41733-??", byte_marks)
+  expect candidates(keys, middle) == [41733] and matching_slots(keys, middle) == [41733]
+
+  ends = Pattern<u8>.typed("BLT-M8-41?33-SS", byte_marks)
+  ten = List.filled_by(10, digit => 41033 + 100 * digit)
+  expect candidates(keys, ends) == ten and matching_slots(keys, ends) == ten
 }

@@ -135,3 +135,8 @@ test "longer texts are read as the plain reader does" (picks: List<u8>) {
   expect_plain_reading(picks)
   expect_plain_reading(picks.map(pick => `*?[]-!\0az`.bytes[Int(pick) % 10]))
 }
+
+test "characters have the same seven marks as bytes" {
+  [a, b, c, d, e, f, g] = `*?[]-!\`.char_list() else panic("there are seven")
+  expect char_marks == Marks.new(a, b, c, d, e, f, g)
+}
