@@ -108,7 +108,7 @@ pub fn simplified<S: Equal + Copy + Owned>(pattern: Pattern<S>) -> Pattern<S> {
     pieces.push(piece)
   }
 
-  Pattern { pieces, tokens: pattern.tokens }
+  Pattern { pieces, tokens: pattern.tokens.map(tokens => token.simplified(tokens)) }
 }
 
 // Returns what follows the first occurrence of `piece`, or none if it doesn't occur.

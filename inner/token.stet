@@ -44,6 +44,17 @@ pub fn matches<S: Equal + Copy + Owned>(tokens: [Token<S>], symbols: [S]) -> Boo
   }
 }
 
+// Returns tokens that mean the same, with one wildcard for each run of them.
+pub fn simplified<S: Equal + Copy + Owned>(tokens: [Token<S>]) -> List<Token<S>> {
+  var kept = List<Token<S>>()
+  for at, token in tokens {
+    if token is :wildcard and tokens.get(at + 1) is some(:wildcard) { continue }
+    kept.push(token)
+  }
+
+  kept
+}
+
 // Returns how many of the first tokens each take the symbol at the same position.
 fn matched_size<S: Equal + Copy + Owned>(tokens: [Token<S>], symbols: [S]) -> Size {
   most = min(tokens.size, symbols.size)

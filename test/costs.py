@@ -22,6 +22,10 @@ def like(pattern):
     return f"map.matching(Pattern.parse(\"{pattern}\", '*')).size"
 
 
+def typed(pattern):
+    return f'map.matching(Pattern.typed("{pattern}", byte_marks)).size'
+
+
 # Each call, and what it returns in both maps.
 CALLS = {
     'map.put("part-00042-bronze", 0) is none': "true",
@@ -40,6 +44,10 @@ CALLS = {
     like("p*a*r*t*00042*l"): "1",
     like("p*a*r*t*00042-steel"): "1",
     like("*a**zinc*e*"): "0",
+    typed("????-00042-?????"): "1",
+    typed("part-0004[2-5]-*"): "4",
+    typed("[!a]*?00042-steel"): "1",
+    typed("p?rt*00042?st?el"): "1",
 }
 
 

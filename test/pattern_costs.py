@@ -1,6 +1,7 @@
 #!/usr/bin/env python3
 # Shows that a long pattern, which may come from a stranger, adds to a call's work and doesn't
-# multiply it. Like costs.py, it goes by the work that `stet eval` counts.
+# multiply it, except that one with blanks may multiply a key's length by its own. Like costs.py, it
+# goes by the work that `stet eval` counts.
 
 import itertools
 import json
@@ -37,14 +38,18 @@ def stretched_patterns(times):
     ]
 
 
-def searches(size, patterns):
+PARSED = "Pattern.parse({}, '*')"
+TYPED = "Pattern<u8>.typed({}, byte_marks)"
+
+
+def searches(size, patterns, reader=PARSED):
     """Returns the work of a search for each pattern, among `size` keys of 12 symbols."""
     fill = (
         "var map = FragmentMap<u8, Int>.new(); "
         f'for n in 0..{size} {{ map.put("aaba{{n.zero_pad(4)}}abaa", n) }}'
     )
     [(_, filling)] = run(f"{fill}; map.size()")
-    search = f"map.matching(Pattern.parse({each(patterns)}, '*')).size"
+    search = f"map.matching({reader.format(each(patterns))}).size"
     return [work - filling for _, work in run(f"{fill}; {search}")]
 
 
@@ -96,7 +101,57 @@ def check_repetitive_patterns_on_repetitive_keys():
                 sys.exit(f"{shape} of {unit} takes {less} units, and {more} at four times the size")
 
 
+def check_a_run_of_wildcards_beside_a_blank():
+    one, many = searches(2000, ['"?" + "*".repeat(1)', '"?" + "*".repeat(1000)'], TYPED)
+    print(f"beside a blank, one wildcard takes {one} units, and a run of 1,000 takes {many}")
+    if not 0 < many <= 2 * one:
+        sys.exit("a run of wildcards beside a blank costs too much more than one")
+
+
+def check_blanks_cost_at_most_the_lengths_multiplied():
+    """The work for each pair of a pattern's symbol and a key's doesn't rise as both grow."""
+    shapes = [
+        (unit, ending)
+        for unit in ("?", "a?", "*a?", "*?", "[ab]", "*[!b]a", "??*")
+        for ending in ("[!a]", "[!a]*", "*[!a]", "*[a]")
+    ]
+
+    def tries(times):
+        texts = each(f'"*" + "{unit}".repeat({times}) + "{ending}"' for unit, ending in shapes)
+        return run(f'{TYPED.format(texts)}.matches("a".repeat({7 * times}))')
+
+    for (unit, ending), (_, less), (found, more) in zip(shapes, tries(30), tries(120)):
+        if (found == "true") != (ending == "*[a]") or not 0 < more <= 16 * less:
+            sys.exit(f"{unit} and {ending} take {less} units, then {more}, and return {found}")
+
+
+def check_a_wide_range():
+    (_, narrow), (_, wide) = run(
+        "Pattern<Int>.of_parts([:wildcard, :one_of([:range(0, each(1, 1_000_000_000_000))])])"
+        ".matches(List.filled(1000, 1))"
+    )
+    if wide != narrow:
+        sys.exit(f"a narrow range takes {narrow} units of work, and a wide one {wide}")
+
+
+def check_reading_is_linear():
+    shapes = [("", unit, "") for unit in ("a", "?", "*", "[a-z]", "\\[")]
+    shapes += [("[", unit, "]") for unit in ("a", "[", "-", "a-z", "\\]")]
+
+    def readings(times):
+        texts = each(f"`{a}` + `{unit}`.repeat({times}) + `{b}`" for a, unit, b in shapes)
+        return run(f'{TYPED.format(texts)}.matches("")')
+
+    for shape, (_, less), (_, more) in zip(shapes, readings(3000), readings(12_000)):
+        if not 0 < more <= 5 * less:
+            sys.exit(f"reading {shape} takes {less} units, and {more} at four times the size")
+
+
 check_a_run_of_wildcards()
 check_long_patterns_among_many_keys()
 check_a_long_piece_that_nearly_matches()
 check_repetitive_patterns_on_repetitive_keys()
+check_a_run_of_wildcards_beside_a_blank()
+check_blanks_cost_at_most_the_lengths_multiplied()
+check_a_wide_range()
+check_reading_is_linear()
