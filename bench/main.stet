@@ -1,12 +1,13 @@
 // Times a catalog of a million part codes, and compares each search with a scan of every key.
 
-import fragments { FragmentMap, Pattern }
+import fragments { FragmentMap, Pattern, byte_marks }
 import random
 
 const part_count = 1_000_000
 const families = ["BOLT", "NUT", "PIPE", "VALVE", "WASHER"]
 const finishes = ["BR", "GV", "SS", "ZN"]
 const patterns = ["VALVE-4217*", "*999-ZN", "NUT-77*5-SS", "*31415*", "PIPE*2718*-*BR", "*-SS"]
+const shapes = ["NUT-77[0-4]??5-SS", "*-?31415-??", "*-?????[!0-8]-??", "???-[1][2][3]*"]
 
 fn main() {
   var rng = random.new(1)
@@ -18,7 +19,11 @@ fn main() {
   var catalog = FragmentMap<u8, Int>.new()
   time_each("put", codes, code => catalog.put(code, 1) is none)
   time_each("get", codes, code => catalog.get(code) == 1)
-  for text in patterns { time_search(catalog, codes, text) }
+  for text in patterns { time_search(catalog, codes, text, Pattern.parse(text, '*')) }
+  for text in shapes {
+    time_search(catalog, codes, text, Pattern.typed(text, byte_marks))
+  }
+
   time_each("remove", codes, code => catalog.remove(code) == 1)
 
   time_long_key("random", List.filled_by(1_000_000, _ => u8(rng.below(256))))
@@ -34,8 +39,7 @@ fn time_each(name: Str, codes: [Text], works: fn(Str) -> Bool) {
   )
 }
 
-fn time_search(catalog: FragmentMap<u8, Int>, codes: [Text], text: Str) {
-  pattern = Pattern<u8>.parse(text, '*')
+fn time_search(catalog: FragmentMap<u8, Int>, codes: [Text], text: Str, pattern: Pattern<u8>) {
   start = Clock.monotonic()
   found = catalog.matching(pattern).size
   searched = Clock.monotonic()
