@@ -6,7 +6,7 @@
 must not panic
 must terminate
 
-import ./fragments { Entry, FragmentMap, Pattern }
+import ./fragments { Entry, FragmentMap, Marks, Pattern }
 import ./inner/pattern
 import ./inner/rotation { Prefix, Rotation }
 
@@ -161,4 +161,7 @@ fn call_everything<S: Key + Ordered + Copy + Owned, V: Owned>(
   _ = (read_value(map, key), map.size(), map.is_empty())
   _ = (map.starting_with(key), map.ending_with(key), map.containing(key), map.entries())
   if map.matching(Pattern.parse(key, wildcard)).is_empty() { map = FragmentMap.new() }
+  _ = map.matching(Pattern.of_parts([:plain(key.list()), :any_symbol]))
+  [a, b, c, d, e, f, g, ..] = key else return
+  _ = map.matching(Pattern.typed(key, Marks.new(a, b, c, d, e, f, g))) catch _ { return }
 }

@@ -62,7 +62,7 @@ fn rarest_prefix<S: Ordered + Copy + Owned>(keys: Index<S>, wanted: Pattern<S>) 
   from wanted
   require wanted.pieces.size > 1
   claim is_a_piece(result, wanted)
-    and is_within_rarest_count(keys.occurrences(result), keys, wanted)
+  claim is_within_rarest_count(keys.occurrences(result), keys, wanted)
 
   pieces = wanted.pieces
   last = pieces.size - 1
@@ -74,6 +74,13 @@ fn rarest_prefix<S: Ordered + Copy + Owned>(keys: Index<S>, wanted: Pattern<S>) 
       not ends_are_a_piece(wanted) and every piece in pieces[..at] { piece.is_empty() }
     } else {
       is_a_piece(rarest, wanted) and fewest == keys.occurrences(rarest)
+    }
+
+    invariant not ends_are_a_piece(wanted)
+      or fewest <= keys.occurrences(:across(pieces[last], pieces[0]))
+    invariant keys.occurrences(rarest) <= keys.occurrences(:inside([]))
+    invariant every i in 1..at {
+      pieces[i].is_empty() or fewest <= keys.occurrences(:inside(pieces[i]))
     }
 
     if pieces[at].is_empty() { continue }  // It's everywhere, so it can't be rarer.

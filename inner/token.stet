@@ -1,5 +1,7 @@
 // A pattern written out in full, as it has to be to match its blanks.
 
+part proofs/token
+
 import ./blank { Blank, Member }
 
 pub type Token<S: Equal + Copy + Owned> = plain(S) | blank(Blank<S>) | wildcard
@@ -27,10 +29,22 @@ pub fn of_part<S: Key + Ordered + Copy + Owned>(part: Part<S>) -> List<Token<S>>
 // When they stop matching, the latest wildcard takes one more symbol. An earlier one never has to,
 // so no token is tried twice on the same symbol.
 pub fn matches<S: Equal + Copy + Owned>(tokens: [Token<S>], symbols: [S]) -> Bool {
+  claim result == fits(tokens, symbols)
+
   // These are the first token and the first symbol after the latest wildcard, or 0 before any.
   var first = 0, start = 0
   loop {
+    invariant 0 <= first <= tokens.size and 0 <= start <= symbols.size
+    invariant if first == 0 {
+      start == 0
+    } else {
+      fits(tokens, symbols) == fits_from(tokens[first..], symbols, start)
+    }
+
+    decreases tokens.size - first + symbols.size - start
+
     size = matched_size(tokens[first..], symbols[start..])
+    proof what_a_try_shows(tokens[first..], symbols, start, size)
     if tokens.get(first + size) is some(:wildcard) {
       first += size + 1
       start += size
@@ -46,9 +60,22 @@ pub fn matches<S: Equal + Copy + Owned>(tokens: [Token<S>], symbols: [S]) -> Boo
 
 // Returns tokens that mean the same, with one wildcard for each run of them.
 pub fn simplified<S: Equal + Copy + Owned>(tokens: [Token<S>]) -> List<Token<S>> {
+  claim every symbols: List<S> { fits(result, symbols) == fits(tokens, symbols) }
+
   var kept = List<Token<S>>()
   for at, token in tokens {
-    if token is :wildcard and tokens.get(at + 1) is some(:wildcard) { continue }
+    invariant every symbols: List<S> { fits(kept + tokens[at..], symbols) == fits(tokens, symbols) }
+
+    if token is :wildcard and tokens.get(at + 1) is some(:wildcard) {
+      prove every symbols: List<S> {
+        fits(kept + tokens[at..], symbols) == fits(kept + tokens[at + 1..], symbols)
+      } by {
+        two_wildcards_are_one(kept, tokens[at..], symbols)
+      }
+
+      continue
+    }
+
     kept.push(token)
   }
 
@@ -57,6 +84,9 @@ pub fn simplified<S: Equal + Copy + Owned>(tokens: [Token<S>]) -> List<Token<S>>
 
 // Returns how many of the first tokens each take the symbol at the same position.
 fn matched_size<S: Equal + Copy + Owned>(tokens: [Token<S>], symbols: [S]) -> Size {
+  claim agree(tokens, symbols, result)
+  claim result == min(tokens.size, symbols.size) or not tokens[result].can_be(symbols[result])
+
   most = min(tokens.size, symbols.size)
   for at in 0..most {
     if not tokens[at].takes(symbols[at]) { return at }
@@ -67,6 +97,8 @@ fn matched_size<S: Equal + Copy + Owned>(tokens: [Token<S>], symbols: [S]) -> Si
 
 // Returns true if the token stands for exactly one symbol, which may be this one.
 fn Token.takes(self, symbol: S) -> Bool {
+  claim result == @can_be(symbol)
+
   match self {
     :plain(own) => own == symbol
     :blank(blank) => blank.allows(symbol)
@@ -80,6 +112,10 @@ pub spec fn fits<S: Equal + Copy + Owned>(tokens: [Token<S>], symbols: [S]) -> B
   if tokens[0] is :wildcard {
     any start in 0..=symbols.size { fits(tokens[1..], symbols[start..]) }
   } else {
-    symbols.size > 0 and tokens[0].takes(symbols[0]) and fits(tokens[1..], symbols[1..])
+    symbols.size > 0 and tokens[0].can_be(symbols[0]) and fits(tokens[1..], symbols[1..])
   }
+}
+
+pub spec fn Token.can_be(self, symbol: S) -> Bool {
+  (self is :plain(own) and own == symbol) or (self is :blank(blank) and blank.is_allowed(symbol))
 }

@@ -1,0 +1,90 @@
+// Why only the latest wildcard ever has to take more symbols.
+
+part of token
+
+// Whether the tokens match what's left of the symbols, from `start` or from some later position.
+spec fn fits_from<S: Equal + Copy + Owned>(tokens: [Token<S>], symbols: [S], start: Int) -> Bool {
+  0 <= start and any later in start..=symbols.size { fits(tokens, symbols[later..]) }
+}
+
+// Whether the first `size` tokens can be the first `size` symbols.
+spec fn agree<S: Equal + Copy + Owned>(tokens: [Token<S>], symbols: [S], size: Int) -> Bool {
+  0 <= size <= min(tokens.size, symbols.size)
+    and every at in 0..size { tokens[at].can_be(symbols[at]) }
+}
+
+proof fn each_takes_one_symbol<S: Equal + Copy + Owned>(
+  tokens: [Token<S>],
+  symbols: [S],
+  size: Int,
+) {
+  require 0 <= size <= tokens.size, every at in 0..size { tokens[at] is not :wildcard }
+  claim fits(tokens, symbols)
+    == (agree(tokens, symbols, size) and fits(tokens[size..], symbols[size..]))
+  decreases size
+
+  if size > 0 { each_takes_one_symbol(tokens, symbols, size - 1) }
+}
+
+proof fn what_a_try_shows<S: Equal + Copy + Owned>(
+  tokens: [Token<S>],
+  symbols: [S],
+  start: Int,
+  size: Int,
+) {
+  require 0 <= start <= symbols.size, agree(tokens, symbols[start..], size)
+  claim fits(tokens, symbols[start..]) == fits(tokens[size..], symbols[start + size..])
+
+  // Starting later can't help if there are no symbols to spare, or if a wildcard could take them.
+  claim if start + size == symbols.size { not fits_from(tokens, symbols, start + 1) }
+  claim if tokens.get(size) is some(:wildcard) {
+    rest_fits = fits_from(tokens[size + 1..], symbols, start + size)
+    fits(tokens, symbols[start..]) == rest_fits and fits_from(tokens, symbols, start) == rest_fits
+  }
+
+  each_takes_one_symbol(tokens, symbols[start..], size)
+  prove every later in start..=symbols.size {
+    if fits(tokens, symbols[later..]) {
+      later + size <= symbols.size and fits(tokens[size..], symbols[later + size..])
+    }
+  } by {
+    each_takes_one_symbol(tokens, symbols[later..], size)
+  }
+
+  if tokens.get(size) is some(:wildcard) {
+    prove every at in 0..=symbols.size {
+      fits(tokens[size..], symbols[at..]) == fits_from(tokens[size + 1..], symbols, at)
+    } by {
+      wildcard_skips(tokens[size..], symbols, at)
+    }
+  }
+}
+
+proof fn wildcard_skips<S: Equal + Copy + Owned>(tokens: [Token<S>], symbols: [S], start: Int) {
+  require 0 <= start <= symbols.size, tokens.size > 0, tokens[0] is :wildcard
+  claim fits(tokens, symbols[start..]) == fits_from(tokens[1..], symbols, start)
+}
+
+proof fn two_wildcards_are_one<S: Equal + Copy + Owned>(
+  before: [Token<S>],
+  after: [Token<S>],
+  symbols: [S],
+) {
+  require after.size > 1, after[0] is :wildcard, after[1] is :wildcard
+  claim fits(before + after, symbols) == fits(before + after[1..], symbols)
+
+  if before.size > 0 {
+    prove every start in 0..=symbols.size {
+      fits(before[1..] + after, symbols[start..])
+        == fits(before[1..] + after[1..], symbols[start..])
+    } by {
+      two_wildcards_are_one(before[1..], after, symbols[start..])
+    }
+  } else {
+    prove every start in 0..=symbols.size {
+      fits(after[1..], symbols[start..]) == fits_from(after[2..], symbols, start)
+    } by {
+      wildcard_skips(after[1..], symbols, start)
+    }
+  }
+}
