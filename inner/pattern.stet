@@ -41,7 +41,25 @@ pub fn Pattern.parse(symbols: [S], wildcard: S) -> Pattern<S> {
 
 // Returns the pattern that has these parts, in order. With none, it matches only the empty key.
 pub fn Pattern.of_parts<S: Key + Ordered>(parts: [Part<S>]) -> Pattern<S> {
-  Pattern.of_tokens(parts.flat_map(token.of_part))
+  claim every symbols: List<S> { result.accepts(symbols) == token.parts_fit(parts, symbols) }
+
+  var tokens = List<Token<S>>()
+  for at, part in parts {
+    invariant every symbols: List<S> {
+      token.fits(tokens, symbols) == token.parts_fit(parts[..at], symbols)
+    }
+
+    more = token.of_part(part)
+    prove every symbols: List<S> {
+      token.fits(tokens + more, symbols) == token.parts_fit(parts[..at + 1], symbols)
+    } by {
+      token.joined_tokens_share_no_symbol(tokens, more, symbols)
+    }
+
+    tokens.append(more)
+  }
+
+  Pattern.of_tokens(tokens)
 }
 
 // Reads a pattern that was typed with these marks, such as `M[68]-?*` with `byte_marks`. Fails with
@@ -51,9 +69,20 @@ pub fn Pattern.typed<S: Key + Ordered>(text: [S], marks: Marks<S>) -> Pattern<S>
 }
 
 fn Pattern.of_tokens(tokens: [Token<S>]) -> Pattern<S> {
-  var pieces: List<List<S>> = [[]]
-  for next in tokens {
-    if next is :plain(symbol) { pieces[pieces.size - 1].push(symbol) } else { pieces.push([]) }
+  claim every symbols: List<S> { result.accepts(symbols) == token.fits(tokens, symbols) }
+  claim result.pieces == stretches([], tokens)
+  claim result.has_blank() == any next in tokens { next is :blank(_) }
+
+  var pieces = List<List<S>>(), begun = List<S>()
+  for at, next in tokens {
+    invariant pieces + stretches(begun, tokens[at..]) == stretches([], tokens)
+
+    if next is :plain(symbol) { begun.push(symbol) } else { pieces.push(replace(edit begun, [])) }
+  }
+
+  pieces.push(begun)
+  prove every symbols: List<S> { pieces_stand_in(pieces, tokens, symbols) } by {
+    stretches_fit([], tokens, symbols)
   }
 
   if not tokens.any(next => next is :blank(_)) { return Pattern { pieces } }
@@ -137,6 +166,16 @@ fn after_first<S: Equal>(symbols: [S], piece: [S]) -> [S]? {
 // What it means to match.
 pub spec fn Pattern.accepts(self, symbols: [S]) -> Bool {
   fits(@pieces, symbols) and (@tokens is not some(tokens) or token.fits(tokens, symbols))
+}
+
+// The stretches of plain symbols between the other tokens. The first of them continues `begun`.
+spec fn stretches<S: Equal + Copy + Owned>(begun: [S], tokens: [Token<S>]) -> [List<S>] {
+  decreases tokens.size
+  claim result.size > 0
+
+  if tokens.size == 0 { return [begun] }
+  if tokens[0] is :plain(symbol) { return stretches(begun + [symbol], tokens[1..]) }
+  [begun] + stretches([], tokens[1..])
 }
 
 // Whether the symbols are the pieces in order, with any run between each two.

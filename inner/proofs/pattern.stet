@@ -136,3 +136,40 @@ proof fn whole_overlaps_are_occurrences<S: Exact + Equal>(symbols: [S], piece: [
       == piece_search.overlaps(symbols, start + piece.size, piece, piece.size)
   }
 }
+
+// The pieces match all that the tokens do, and unless there's a blank, nothing else.
+spec fn pieces_stand_in<S: Equal + Copy + Owned>(
+  pieces: [List<S>],
+  tokens: [Token<S>],
+  symbols: [S],
+) -> Bool {
+  if token.fits(tokens, symbols) { return fits(pieces, symbols) }
+  not fits(pieces, symbols) or any next in tokens { next is :blank(_) }
+}
+
+proof fn stretches_fit<S: Equal + Copy + Owned>(begun: [S], tokens: [Token<S>], symbols: [S]) {
+  spec tokens_fit = occurs_at(symbols, begun, 0) and token.fits(tokens, symbols[begun.size..])
+  spec pieces_fit = fits(stretches(begun, tokens), symbols)
+
+  decreases tokens.size
+
+  claim if tokens_fit { pieces_fit }
+  claim if pieces_fit and not tokens_fit {
+    any next in tokens { next is :blank(_) }
+  }
+
+  if tokens.size == 0 { return }
+  if tokens[0] is :plain(symbol) {
+    stretches_fit(begun + [symbol], tokens[1..], symbols)
+    prove occurs_at(symbols, begun + [symbol], 0)
+      == (occurs_at(symbols, begun, 0)
+        and begun.size < symbols.size
+        and symbols[begun.size] == symbol)
+  } else {
+    prove every start in 0..=symbols.size {
+      pieces_stand_in(stretches([], tokens[1..]), tokens[1..], symbols[start..])
+    } by {
+      stretches_fit([], tokens[1..], symbols[start..])
+    }
+  }
+}

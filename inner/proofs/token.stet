@@ -1,4 +1,5 @@
-// Why only the latest wildcard ever has to take more symbols.
+// Why only the latest wildcard ever has to take more symbols, and why tokens mean what their
+// parts do.
 
 part of token
 
@@ -87,4 +88,92 @@ proof fn two_wildcards_are_one<S: Equal + Copy + Owned>(
       wildcard_skips(after[1..], symbols, start)
     }
   }
+}
+
+pub proof fn plain_tokens_fit_themselves<S: Equal + Copy + Owned>(
+  tokens: [Token<S>],
+  stretch: [S],
+  symbols: [S],
+) {
+  require spell(tokens, stretch)
+  claim fits(tokens, symbols) == (symbols == stretch)
+
+  each_takes_one_symbol(tokens, symbols, tokens.size)
+}
+
+pub spec fn fit_at_cut<S: Equal + Copy + Owned>(
+  left: [Token<S>],
+  right: [Token<S>],
+  symbols: [S],
+  cut: Int,
+) -> Bool {
+  0 <= cut <= symbols.size and fits(left, symbols[..cut]) and fits(right, symbols[cut..])
+}
+
+pub proof fn joined_tokens_share_no_symbol<S: Equal + Copy + Owned>(
+  left: [Token<S>],
+  right: [Token<S>],
+  symbols: [S],
+) {
+  claim fits(left + right, symbols)
+    == any cut in 0..=symbols.size { fit_at_cut(left, right, symbols, cut) }
+
+  if fits(left + right, symbols) { match_can_be_cut(left, right, symbols) }
+  prove every cut in 0..=symbols.size {
+    if fit_at_cut(left, right, symbols, cut) { fits(left + right, symbols) }
+  } by {
+    matches_can_be_joined(left, right, symbols, cut)
+  }
+}
+
+proof fn match_can_be_cut<S: Equal + Copy + Owned>(
+  left: [Token<S>],
+  right: [Token<S>],
+  symbols: [S],
+) {
+  require fits(left + right, symbols)
+  claim any cut in 0..=symbols.size { fit_at_cut(left, right, symbols, cut) }
+
+  if left.size == 0 {
+    prove fit_at_cut(left, right, symbols, 0)
+  } else {
+    prove every size in 0..=symbols.size {
+      if can_take(left[0], symbols, size) and fits(left[1..] + right, symbols[size..]) {
+        any cut in 0..=symbols.size { fit_at_cut(left, right, symbols, cut) }
+      }
+    } by {
+      match_can_be_cut(left[1..], right, symbols[size..])
+      prove every cut in 0..=symbols.size - size {
+        if fit_at_cut(left[1..], right, symbols[size..], cut) {
+          fit_at_cut(left, right, symbols, size + cut)
+        }
+      } by {
+        prove fits(left[1..], symbols[..size + cut][size..])
+      }
+    }
+  }
+}
+
+proof fn matches_can_be_joined<S: Equal + Copy + Owned>(
+  left: [Token<S>],
+  right: [Token<S>],
+  symbols: [S],
+  cut: Int,
+) {
+  require fit_at_cut(left, right, symbols, cut)
+  claim fits(left + right, symbols)
+
+  if left.size > 0 {
+    prove every size in 0..=cut {
+      if can_take(left[0], symbols, size) and fits(left[1..], symbols[..cut][size..]) {
+        fits(left + right, symbols)
+      }
+    } by {
+      matches_can_be_joined(left[1..], right, symbols[size..], cut - size)
+    }
+  }
+}
+
+spec fn can_take<S: Equal + Copy + Owned>(token: Token<S>, symbols: [S], size: Int) -> Bool {
+  token is :wildcard or (size == 1 and symbols.size > 0 and token.can_be(symbols[0]))
 }
