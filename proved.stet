@@ -6,9 +6,11 @@
 must not panic
 must terminate
 
-import ./fragments { Entry, FragmentMap, Marks, Pattern }
+import ./fragments { Entry, FragmentMap, Marks, Pattern, PatternPart }
 import ./inner/pattern
 import ./inner/rotation { Prefix, Rotation }
+import ./inner/token
+import ./inner/typed
 
 // `get` returns a place, so it can't have claims of its own.
 fn read_value<S: Key + Ordered + Copy + Owned, V: Owned>(
@@ -37,7 +39,7 @@ fn edit_value<S: Key + Ordered + Copy + Owned, V: Owned>(
   if edit map.get(key) is some(value) { value = new_value }
 }
 
-// The next three are about the harm that a user would see, and don't rely on what `fits` means.
+// The next five are about the harm that a user would see, and don't rely on what `fits` means.
 
 // A key that was just stored is found by any part of it, whatever its symbols are.
 pub fn put_then_search(edit map: FragmentMap<u8, Int>, key: [u8], start: Size, end: Size) -> Bool {
@@ -68,6 +70,65 @@ pub fn search_for_overlap(map: FragmentMap<u8, Int>, wanted: Pattern<u8>) -> Lis
   }
 
   found
+}
+
+// A key that's typed with each symbol escaped finds just itself, whatever the marks are.
+pub fn put_then_type(
+  edit map: FragmentMap<u8, Int>,
+  key: [u8],
+  text: [u8],
+  marks: Marks<u8>,
+) -> Bool {
+  claim if typed.is_escaped_form(text, key, marks) { succeeds and result }
+
+  map.put(key, 1)
+  found = map.matching(Pattern.typed(text, marks))
+  prove every entry in found {
+    entry.key == key or not typed.is_escaped_form(text, key, marks)
+  }
+
+  prove if found.size > 1 { found[0].key < found[1].key }
+  found.size == 1 and found[0].key == key
+}
+
+// A key that's found has a symbol for each blank and each plain symbol. Only a wildcard takes more.
+pub fn search_by_parts(
+  map: FragmentMap<u8, Int>,
+  parts: [PatternPart<u8>],
+) -> List<Entry<u8, Int>> {
+  from map
+  claim every entry in result { has_room_for(parts, entry.key) }
+
+  found = map.matching(Pattern.of_parts(parts))
+  prove every entry in found { has_room_for(parts, entry.key) } by {
+    match_has_room(parts, entry.key)
+  }
+
+  found
+}
+
+spec fn has_room_for(parts: [PatternPart<u8>], key: [u8]) -> Bool {
+  needed = parts.sum(part => match part {
+    :plain(stretch) => stretch.size
+    :any_symbol | :one_of(_) | :outside(_) => 1
+    :wildcard => 0
+  })
+
+  key.size == needed or (key.size > needed and any part in parts { part is :wildcard })
+}
+
+proof fn match_has_room(parts: [PatternPart<u8>], key: [u8]) {
+  require token.parts_fit(parts, key)
+  claim has_room_for(parts, key)
+
+  last = parts.size - 1
+  if last >= 0 {
+    prove every cut in 0..=key.size {
+      if token.parts_fit(parts[..last], key[..cut]) { has_room_for(parts[..last], key[..cut]) }
+    } by {
+      match_has_room(parts[..last], key[..cut])
+    }
+  }
 }
 
 fn is_listed(entries: [Entry<u8, Int>], key: [u8]) -> Bool {

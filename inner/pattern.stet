@@ -65,7 +65,22 @@ pub fn Pattern.of_parts<S: Key + Ordered>(parts: [Part<S>]) -> Pattern<S> {
 // Reads a pattern that was typed with these marks, such as `M[68]-?*` with `byte_marks`. Fails with
 // the first mistake that's met from the left.
 pub fn Pattern.typed<S: Key + Ordered>(text: [S], marks: Marks<S>) -> Pattern<S> fails Mistake {
-  Pattern.of_tokens(typed.tokens(text, marks))
+  claim every key: List<S> {
+    if typed.is_escaped_form(text, key, marks) {
+      succeeds and every symbols: List<S> { result.accepts(symbols) == (symbols == key) }
+    }
+  }
+
+  tokens = typed.tokens(text, marks)
+  prove every key: List<S> {
+    every symbols: List<S> {
+      if token.spell(tokens, key) { token.fits(tokens, symbols) == (symbols == key) }
+    }
+  } by {
+    token.plain_tokens_fit_themselves(tokens, key, symbols)
+  }
+
+  Pattern.of_tokens(tokens)
 }
 
 fn Pattern.of_tokens(tokens: [Token<S>]) -> Pattern<S> {

@@ -77,8 +77,20 @@ pub const char_marks = Marks<Char> {
 // Returns what the text stands for, or fails with the first mistake that's met from the left.
 pub fn tokens<S: Key + Ordered + Copy + Owned>(text: [S], marks: Marks<S>) -> List<Token<S>>
     fails Mistake {
+  claim every key: List<S> {
+    if is_escaped_form(text, key, marks) { succeeds and token.spell(result, key) }
+  }
+
   var read_so_far = List<Token<S>>(), at: Size = 0
   while at < text.size {
+    invariant every key: List<S> {
+      if is_escaped_form(text, key, marks) {
+        at == 2 * read_so_far.size
+          and at <= text.size
+          and token.spell(read_so_far, key[..read_so_far.size])
+      }
+    }
+
     decreases text.size - at
 
     (next, end) = token_at(text, at, marks)
@@ -147,6 +159,12 @@ fn symbol_at<S: Equal + Copy + Owned>(text: [S], at: Size, marks: Marks<S>) -> (
   if text[at] != marks.escape { return (text[at], at + 1) }
   if at + 1 == text.size { fail Mistake { kind: :unfinished_escape, position: at } }
   (text[at + 1], at + 2)
+}
+
+// Whether the text is the key with an escape before each of its symbols.
+pub spec fn is_escaped_form<S: Equal + Copy + Owned>(text: [S], key: [S], marks: Marks<S>) -> Bool {
+  text.size == 2 * key.size
+    and every at, symbol in key { text[2 * at] == marks.escape and text[2 * at + 1] == symbol }
 }
 
 spec fn all_differ<S: Exact + Equal>(marks: [S]) -> Bool { marks.all_distinct(mark => mark) }
