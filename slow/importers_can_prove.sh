@@ -8,12 +8,17 @@ scratch=$(mktemp -d)
 trap 'rm -rf "$scratch"' EXIT
 
 # Proves a new project that uses a map with this type of symbol. The second argument is a symbol.
+# It makes patterns with blanks too, unless a third argument gives a line to take their place.
 expect_proved() {
   rm -rf "$scratch/app"
   cd "$scratch"
   stet new app tool empty > /dev/null
   cd app
   report=$(stet add "$package" parts/fragments 2>&1) || { echo "$report"; exit 1; }
+  blanks='found = map.matching(Pattern.of_parts([:wildcard, :outside([:range(symbol, symbol)])]))
+  Console.print("{found.size}")
+  marks = fragments.Marks.new(symbol, symbol, symbol, symbol, symbol, symbol, symbol)
+  Console.print("{map.matching(Pattern.typed([symbol], marks)).size}")'
   cat > src/main.stet <<END
 must only panic explicitly
 
@@ -29,18 +34,25 @@ fn main() {
   if edit map.get([symbol]) is some(value) { value = true }
   Console.print("{map.containing([symbol]).size}")
   Console.print("{map.matching(Pattern.parse([symbol], symbol)).size}")
+  ${3-$blanks}
   map.remove([symbol])
 }
 END
   report=$(stet prove --thorough 2>&1) || { echo "With $1 symbols: $report"; exit 1; }
 }
 
-expect_proved u8 1
-expect_proved u16 1
-expect_proved Int 1
-expect_proved Bool true
-expect_proved Char "'a'"
-expect_proved Text '"a"'
-expect_proved 'List<u8>' '[1]'
-expect_proved '(Int, Bool)' '(1, true)'
-expect_proved Stop 'Stop { line: 1, name: "a" }'
+# A blank holds a stored function, so the proofs differ in a project that never makes one.
+expect_proved_both_ways() {
+  expect_proved "$1" "$2" '// No blanks here.'
+  expect_proved "$1" "$2"
+}
+
+expect_proved_both_ways u8 1
+expect_proved_both_ways u16 1
+expect_proved_both_ways Int 1
+expect_proved_both_ways Bool true
+expect_proved_both_ways Char "'a'"
+expect_proved_both_ways Text '"a"'
+expect_proved_both_ways 'List<u8>' '[1]'
+expect_proved_both_ways '(Int, Bool)' '(1, true)'
+expect_proved_both_ways Stop 'Stop { line: 1, name: "a" }'

@@ -38,3 +38,17 @@ done
 
 # Values are never compared, so they may be floats.
 expect_accepted u8 F64
+
+# A blank's range needs an order too, even with no map.
+check_blank() {
+  cat > $program <<END
+import fragments { Pattern }
+
+fn main() { Console.print("{Pattern<$1>.of_parts([:any_symbol]).matches([])}") }
+END
+  stet check $program 2>&1
+}
+
+report=$(check_blank Int) || { echo "a blank for an Int was refused: $report"; exit 1; }
+check_blank F64 | grep -q 'unmet-trait: .*a float' ||
+  { echo "a blank for a float wasn't refused"; exit 1; }
