@@ -1,5 +1,5 @@
 # fragments
-A changing map that finds keys by their beginning, ending, middle or a wildcard pattern. A key is a sequence of any ordered symbol, and text can be passed for a sequence of `u8`.
+A changing map that finds keys by their beginning, ending, middle or a pattern of wildcards and blanks. A key is a sequence of any ordered symbol, and text can be passed for a sequence of `u8`.
 
 Add it with `stet add PATH_TO_THIS_FOLDER parts/fragments`, and then:
 
@@ -33,7 +33,7 @@ demo/main.stet is a longer program. Build it with `stet build demo/main.stet -o 
 A search returns a list of entries, each with a `key` and a `value` that are borrowed from the map. It lists each key once, in ascending order. The empty key is a key like any other, and an empty fragment is in every key. To remove what a search found, copy its keys first, with `.map(entry => entry.key.list())`.
 
 ## Patterns
-A wildcard stands for any run of symbols, even an empty one. Pieces match in order and never overlap, so `ab*ba` finds `abba` but not `aba`. A pattern with no wildcard finds just that key. No symbol is reserved:
+A wildcard stands for any run of symbols, even an empty one. Pieces match in order and never overlap, so `ab*ba` finds `abba` but not `aba`. A pattern with no wildcard or blank finds just that key. No symbol is reserved:
 
 - `Pattern<u8>.parse("AB*7*", '*')` uses whichever symbol you name as the wildcard, for that pattern only.
 - `Pattern<u8>.of_pieces(["AB", "7", ""])` is the same pattern. It puts a wildcard between each piece and the next, and takes every symbol literally, even `*`. It needs at least one piece.
@@ -41,8 +41,56 @@ A wildcard stands for any run of symbols, even an empty one. Pieces match in ord
 
 You can leave out the `<u8>` where the pattern goes straight to `matching`.
 
+## Blanks
+A blank stands for exactly one symbol: any at all, any in a choice, or any outside a choice. A choice lists symbols and ranges, which may overlap. A range includes both ends, in the symbols' own order. **In a map of bytes a blank is one byte, so `é` takes two.** If it should take one, use `Char` symbols and pass `text.char_list()`.
+
+There are two ways to make a pattern with blanks, for `matching` or `matches`. `parse` and `of_pieces` make none, and take `?`, `[` and `\` literally.
+
+### Typed
+```stet
+import parts/fragments { Pattern, byte_marks }
+
+fn main() {
+  wanted = Pattern<u8>.typed("NUT-M[68]-*-A?", byte_marks) catch mistake {
+    Console.print("That has {mistake}.")  // Such as "an unclosed choice at 5"
+    return
+  }
+
+  Console.print("{wanted.matches("NUT-M8-40-A2")}")  // true
+}
+```
+
+| Mark | Its name | Meaning |
+|-|-|-|
+| `*` | `wildcard` | Any run of symbols. It's plain inside a choice, as `?` and `[` are. |
+| `?` | `any_symbol` | Any one symbol. |
+| `[` `]` | `open`, `close` | One symbol in the choice between them, which the first unescaped `]` closes. Outside a choice, `]` is plain. |
+| `-` | `range` | Reading a choice from the left, a symbol, `-` and another symbol make a range. Any other `-` is plain. |
+| `!` | `outside` | First in a choice, it means one symbol outside the choice. Anywhere else it's plain. |
+| `\` | `escape` | Makes the next symbol plain, whatever it is, inside a choice or not. |
+
+Those are `byte_marks`, and `char_marks` are the same for `Char`. For any type of symbol you can name seven of your own, in that order or by label, as in `Marks<u8>.new('%', '_', '[', ']', '-', '!', '\\')`. That fails with `RepeatedMark` unless they all differ.
+
+`typed` fails with the first `Mistake` that it meets from the left, and an unclosed choice is met last. A mistake has a `kind`, and a `position` in symbols from 0.
+
+| `kind` | Example | `position` |
+|-|-|-|
+| `:unclosed_choice` | `M[68` | The choice's `[` |
+| `:empty_choice` | `[]` or `[!]` | The choice's `[` |
+| `:backward_range` | `[9-0]` | The choice's `[` |
+| `:unfinished_escape` | `a\` | The escape |
+
+### Built from parts
+```stet
+Pattern<u8>.of_parts([:plain("NUT-M".bytes), :one_of([:symbol('6'), :range('8', '9')]), :wildcard])
+```
+
+A `PatternPart` is `:plain(symbols)`, `:wildcard`, or one of the blanks `:any_symbol`, `:one_of(members)` and `:outside(members)`. A `ChoiceMember` is `:symbol(s)` or `:range(low, high)`. Nothing is refused here. A backward range holds no symbol. No symbol is in an empty choice, and every symbol is outside it. No parts at all match only the empty key.
+
 ## How it works
 The index has an entry for each rotation of each key, kept in order in a balanced tree. An entry is only the key's number and an offset. With `|` for the place where a key's end meets its beginning, `AB*SS` is turned into `SS|AB*`, and its matches are the rotations that start with `SS|AB`. The tree can count those without visiting them. So a pattern with several wildcards counts each of its pieces, and only checks the keys that have the rarest.
+
+A blank ends a piece as a wildcard does, so `???-M?-41733-??` only tries the keys with `-41733-`, if that's rarer than `-M`. A pattern with blanks tries every key only if it has no plain symbol, or they all have its rarest piece.
 
 ## Speed
 These are from bench/main.stet, with a million part codes of about 14 bytes, which take under 500 MB.
@@ -53,21 +101,26 @@ These are from bench/main.stet, with a million part codes of about 14 bytes, whi
 | `get` | 2 µs |
 | A search that finds 15 to 250 keys | 20 to 90 µs, where a scan of every key takes 3 to 20 ms |
 | A search that finds a quarter of the keys | 42 ms, where a scan takes 8 ms and doesn't sort |
+| A search with blanks and a rare piece | 50 µs |
+| A search with blanks whose only piece, `-`, is in every key | 120 to 270 ms, which is twice a scan |
 
 Adding or removing a key takes one search of the tree for each symbol, and a comparison reads as far as two rotations agree. So a long stretch that repeats, within a key or between two keys, takes quadratic time. Adding and removing a key of a million random bytes takes 1.4 s, but one of 100,000 equal bytes takes 7 s. Adding a key of 400,000 random bytes takes 0.2 s, and then one that differs only in its last byte takes 6 s. **If keys come from strangers, limit their length.**
 
-A search reads its pattern and counts the pieces once. A run of wildcards costs about what one does, and trying a pattern on a key takes time in proportion to the key's length.
+A search reads its pattern and counts the pieces once. A run of wildcards costs about what one does, and trying a pattern on a key takes time in proportion to the key's length. With blanks, that can be the key's length times the pattern's: `*`, 10,000 `?`s and `[!a]*` take 7 s on 400,000 `a`s. A wide range costs what a narrow one does.
 
 ## What's proved
 - Each search returns exactly the matching keys, each once, in ascending order and with its value.
 - The pieces of a pattern never share a symbol.
+- A pattern that's built from parts matches just the keys that can be cut into one stretch for each part. A blank's stretch is exactly one symbol, which it allows. A typed pattern is matched in the same way, but which parts a text stands for is only tested.
+- Any key, typed with each symbol escaped, finds just itself, whatever the marks are.
+- `Marks.new` fails just when two of the marks are the same.
 - `put` and `remove` return the old value, change only that key, and keep the size right.
 - `size` is the number of keys, and `is_empty` is true just when there are none.
 - `get` finds the stored value, and an edit through it changes only that key.
 - The index holds every rotation of every key and nothing else, so a removed key leaves none behind. Its tree stays balanced, and no leaf of it holds more than 128 rotations.
 - A removed key's slot is reused, so the map never has more slots than the most keys that it has held at once.
-- `matching` only tries its pattern on keys that have its rarest piece. It, `starting_with`, `ending_with` and `containing` each try no more keys than the number of times that piece occurs.
-- Every call ends, and none panics unless memory runs out or `of_pieces` is given no pieces.
+- `matching` only tries its pattern on keys that have its rarest piece. It, `starting_with`, `ending_with` and `containing` each try no more keys than the number of times that piece occurs. The two ends count as one piece, which every key has once if both are empty. With a blank, two empty ends only count if there's no other piece.
+- Every call ends, and none panics unless memory runs out or `of_pieces` is given no pieces. So no typed text stops the program.
 - None of this makes an exception for any symbol.
 
 ### Where the proofs stop
@@ -79,9 +132,10 @@ A search reads its pattern and counts the pieces once. A run of wildcards costs 
 - They take the standard library's claims as given, including some that it doesn't prove, such as those that sorting relies on.
 
 ## What's only tested or checked
-- The tests compare the package with a Map that's searched by a plain matcher, for eight types of symbol.
+- The tests compare the package with a Map that's searched by a plain matcher, for eight types of symbol, with blanks and without.
+- What a typed text means, and which mistake it has and where, are compared with a plain reader, on every short text of marks and on generated ones.
 - test/costs.py shows that `put`, `remove`, `get` and a narrow search take at most twice the work in a map that's twenty times as large. It also shows that keys of 20 or 2,000 bytes take at most 48 bytes for each of theirs, as they come and go. Times are only measured.
-- test/pattern_costs.py shows that a longer pattern doesn't multiply the work for each key, and that matching takes linear work on repetitive patterns and keys.
-- test/floats_are_refused.sh shows that a map whose symbols are or hold floats doesn't compile.
-- slow/importers_can_prove.sh shows that a project that imports the package passes `stet prove`, for nine types of symbol. It takes over a minute, so `stet test --scripts` doesn't run it. Run it from this folder when you change a proof.
+- test/pattern_costs.py shows that a longer pattern doesn't multiply the work for each key, and that matching takes linear work on repetitive patterns and keys. For blanks, it shows that work grows no faster than the two lengths multiplied, that a range's width costs nothing, and that reading a text takes linear work.
+- test/floats_are_refused.sh shows that a map whose symbols are or hold floats doesn't compile, and nor does a blank for a float.
+- slow/importers_can_prove.sh shows that a project that imports the package passes `stet prove`, for nine types of symbol, whether or not it uses blanks. It takes over a minute, so `stet test --scripts` doesn't run it. Run it from this folder when you change a proof.
 - `of_pieces` checks at run time that it has a piece, and panics if it doesn't.
