@@ -124,9 +124,14 @@ pub spec fn is_within_every_count<S: Ordered + Copy + Owned>(
 ) -> Bool {
   last = pieces.size - 1
   if last <= 0 { return number <= 1 }
-  skips_ends = has_blank and pieces[0].size == 0 and pieces[last].size == 0
-  (skips_ends or number <= keys.occurrences(:across(pieces[last], pieces[0])))
+  (skips_ends(pieces, has_blank) or number <= keys.occurrences(:across(pieces[last], pieces[0])))
     and every at in 1..last { number <= keys.occurrences(:inside(pieces[at])) }
+}
+
+// With a blank, two empty ends aren't a piece. The claims say so apart from `ends_are_a_piece`, so
+// that a slip there can't loosen them.
+pub spec fn skips_ends<S>(pieces: [List<S>], has_blank: Bool) -> Bool {
+  has_blank and pieces.size > 0 and pieces[0].size + pieces[pieces.size - 1].size == 0
 }
 
 // Whether the key has a piece of the pattern that occurs no more often than any other does.
