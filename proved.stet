@@ -83,10 +83,6 @@ pub fn put_then_type(
 
   map.put(key, 1)
   found = map.matching(Pattern.typed(text, marks))
-  prove every entry in found {
-    entry.key == key or not typed.is_escaped_form(text, key, marks)
-  }
-
   prove if found.size > 1 { found[0].key < found[1].key }
   found.size == 1 and found[0].key == key
 }

@@ -76,8 +76,6 @@ fn rarest_prefix<S: Ordered + Copy + Owned>(keys: Index<S>, wanted: Pattern<S>) 
       is_a_piece(rarest, wanted) and fewest == keys.occurrences(rarest)
     }
 
-    invariant not ends_are_a_piece(wanted)
-      or fewest <= keys.occurrences(:across(pieces[last], pieces[0]))
     invariant keys.occurrences(rarest) <= keys.occurrences(:inside([]))
     invariant every i in 1..at {
       pieces[i].is_empty() or fewest <= keys.occurrences(:inside(pieces[i]))

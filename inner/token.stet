@@ -43,7 +43,6 @@ pub fn matches<S: Equal + Copy + Owned>(tokens: [Token<S>], symbols: [S]) -> Boo
   // These are the first token and the first symbol after the latest wildcard, or 0 before any.
   var first = 0, start = 0
   loop {
-    invariant 0 <= first <= tokens.size and 0 <= start <= symbols.size
     invariant if first == 0 {
       start == 0
     } else {

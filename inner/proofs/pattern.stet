@@ -161,10 +161,6 @@ proof fn stretches_fit<S: Equal + Copy + Owned>(begun: [S], tokens: [Token<S>], 
   if tokens.size == 0 { return }
   if tokens[0] is :plain(symbol) {
     stretches_fit(begun + [symbol], tokens[1..], symbols)
-    prove occurs_at(symbols, begun + [symbol], 0)
-      == (occurs_at(symbols, begun, 0)
-        and begun.size < symbols.size
-        and symbols[begun.size] == symbol)
   } else {
     prove every start in 0..=symbols.size {
       pieces_stand_in(stretches([], tokens[1..]), tokens[1..], symbols[start..])

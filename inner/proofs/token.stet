@@ -43,7 +43,6 @@ proof fn what_a_try_shows<S: Equal + Copy + Owned>(
     fits(tokens, symbols[start..]) == rest_fits and fits_from(tokens, symbols, start) == rest_fits
   }
 
-  each_takes_one_symbol(tokens, symbols[start..], size)
   prove every later in start..=symbols.size {
     if fits(tokens, symbols[later..]) {
       later + size <= symbols.size and fits(tokens[size..], symbols[later + size..])
@@ -55,15 +54,8 @@ proof fn what_a_try_shows<S: Equal + Copy + Owned>(
   if tokens.get(size) is some(:wildcard) {
     prove every at in 0..=symbols.size {
       fits(tokens[size..], symbols[at..]) == fits_from(tokens[size + 1..], symbols, at)
-    } by {
-      wildcard_skips(tokens[size..], symbols, at)
     }
   }
-}
-
-proof fn wildcard_skips<S: Equal + Copy + Owned>(tokens: [Token<S>], symbols: [S], start: Int) {
-  require 0 <= start <= symbols.size, tokens.size > 0, tokens[0] is :wildcard
-  claim fits(tokens, symbols[start..]) == fits_from(tokens[1..], symbols, start)
 }
 
 proof fn two_wildcards_are_one<S: Equal + Copy + Owned>(
@@ -84,8 +76,6 @@ proof fn two_wildcards_are_one<S: Equal + Copy + Owned>(
   } else {
     prove every start in 0..=symbols.size {
       fits(after[1..], symbols[start..]) == fits_from(after[2..], symbols, start)
-    } by {
-      wildcard_skips(after[1..], symbols, start)
     }
   }
 }
@@ -97,8 +87,6 @@ pub proof fn plain_tokens_fit_themselves<S: Equal + Copy + Owned>(
 ) {
   require spell(tokens, stretch)
   claim fits(tokens, symbols) == (symbols == stretch)
-
-  each_takes_one_symbol(tokens, symbols, tokens.size)
 }
 
 pub spec fn fit_at_cut<S: Equal + Copy + Owned>(
@@ -134,22 +122,13 @@ proof fn match_can_be_cut<S: Equal + Copy + Owned>(
   require fits(left + right, symbols)
   claim any cut in 0..=symbols.size { fit_at_cut(left, right, symbols, cut) }
 
-  if left.size == 0 {
-    prove fit_at_cut(left, right, symbols, 0)
-  } else {
+  if left.size > 0 {
     prove every size in 0..=symbols.size {
       if can_take(left[0], symbols, size) and fits(left[1..] + right, symbols[size..]) {
         any cut in 0..=symbols.size { fit_at_cut(left, right, symbols, cut) }
       }
     } by {
       match_can_be_cut(left[1..], right, symbols[size..])
-      prove every cut in 0..=symbols.size - size {
-        if fit_at_cut(left[1..], right, symbols[size..], cut) {
-          fit_at_cut(left, right, symbols, size + cut)
-        }
-      } by {
-        prove fits(left[1..], symbols[..size + cut][size..])
-      }
     }
   }
 }
