@@ -30,3 +30,5 @@
   `c`, `-` and `e`.
 - Removing a key frees it and its rotations, but keeps its slot for a later key. So a map that was
   once large keeps a little memory for each key that it had then.
+- `parse`, `of_pieces` and `matches` work for symbols that have no order. Patterns can be compared
+  with `==`, but can't be the keys of a Map or a Set.
