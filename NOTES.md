@@ -1,11 +1,10 @@
 # Notes
 
 ## Open questions about the spec
-- **Should `*a*` be barred from trying every key?** If a pattern has no blank and is open at both
-  ends, and each of its pieces occurs at least as many times as there are keys, a search tries every
-  key, which is quicker than visiting each occurrence. The ticket on blanks says that only a pattern
-  with no plain symbol has to, but also that the older calls keep their speed. So a pattern with no
-  blank still may, however it was made. One with a blank never does.
+- **What should a rename do when a new key is already taken?** The ticket doesn't say. If the map has
+  `BLT-1` and `BOLT-1`, renaming `BLT-` to `BOLT-` can't keep both values. Replacing `BOLT-1`'s would
+  break rule 4, dropping `BLT-1`'s rule 10, and skipping that key rule 11. So the whole rename fails
+  with `KeyTaken`, and nothing changes. A caller who wants to replace that key removes it first.
 
 ## Rules that must always hold
 1. A search finds every key that matches, and no key that doesn't, with or without blanks.
@@ -20,10 +19,17 @@
 8. A blank takes exactly one symbol of the key, one that it allows, and shares it with no other part
    of the pattern.
 9. No typed text stops the program. It's read as a pattern, or refused as one of four mistakes.
+10. A renamed key keeps its value, and all of its symbols after the beginning.
+11. A rename is never left half done. It renames every key that has the old beginning, or none.
 
 ## Other rules
 - A pattern's beginning and ending count as one piece when the rarest is chosen, since the index
   finds them together. A piece's rarity is how often it occurs, counting repeats inside a key.
+- A pattern with no blank that's open at both ends, such as `*a*`, tries every key if each of its
+  pieces occurs at least as many times as there are keys, since that's quicker. One with a blank
+  keeps to its rarest piece.
+- A key that a rename moves away isn't taken, so renaming `a` to `aa` turns `a` and `aa` into `aa`
+  and `aaa`. A key that stays is taken even if the two values are equal.
 - Plain parts that are next to each other make one piece. A choice of one symbol is still a blank.
 - In a typed choice, a `-` that doesn't join a range is a symbol like any other, so it can be the end
   of one: `[--9]` and `[+--]` are ranges. A range's end can't start another, so `[a-c-e]` is `a` to
