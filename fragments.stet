@@ -45,6 +45,13 @@ pub type FragmentMap<S: Key + Ordered + Copy + Owned, V: Owned> {
 // A key that a search found, and its value. Both are borrowed from the map.
 pub data Entry<S, V> { key: [S], value: read V }
 
+// Why a rename was refused: it would have replaced this key, which isn't being renamed itself.
+pub data KeyTaken<S: Owned> { key: List<S> }
+
+KeyTaken<S: Owned> is Shown {
+  fn text(self) -> LogLine { "the rename would replace a key that's already in the map" }
+}
+
 pub fn FragmentMap.new() -> FragmentMap<S, V> {
   claim result.size() == 0 and every key: List<S> { result.value_of(key) is none }
 
@@ -92,6 +99,24 @@ pub fn FragmentMap.remove(edit self, key: [S]) -> ignorable V? {
   slot = try @index.find(key)
   @index.remove(slot)
   @values[slot].take()
+}
+
+// Gives each key that starts with `old_beginning` the new beginning in its place, and returns how
+// many keys changed. If that would replace other keys, it fails with the least, and changes
+// nothing.
+pub fn FragmentMap.rename(edit self, old_beginning: [S], new_beginning: [S]) -> ignorable Size
+    fails KeyTaken<S> {
+  if old_beginning == new_beginning { return 0 }
+  rests = @starting_with(old_beginning).map(entry => entry.key[old_beginning.size..].list())
+  for rest in rests {
+    key = new_beginning + rest
+    if not key.starts_with(old_beginning) and @has(key) { fail KeyTaken { key } }
+  }
+
+  // One key's new name may be another's old one, so they all come out before any goes back.
+  values = @remove_family(old_beginning, rests)
+  @put_family(new_beginning, rests, values)
+  rests.size
 }
 
 // Returns the entries whose keys match the pattern. Like every search, it lists each key once, in
@@ -161,6 +186,19 @@ fn FragmentMap.entry(self, slot: Slot) -> Entry<S, V> {
 
   some(value) = @values[slot] else panic("every key has a value")
   Entry { key: @index.key(slot), value }
+}
+
+fn FragmentMap.remove_family(edit self, beginning: [S], rests: [List<S>]) -> List<V> {
+  var values = List<V>()
+  for rest in rests {
+    values.push(@remove(beginning + rest) else panic("each of these keys was just found"))
+  }
+
+  values
+}
+
+fn FragmentMap.put_family(edit self, beginning: [S], rests: [List<S>], take values: List<V>) {
+  for at, value in take values { _ = @put(beginning + rests[at], value) }
 }
 
 // The claims above are written in terms of these definitions, which are never compiled.

@@ -205,6 +205,102 @@ fn built(map: FragmentMap<Int, Int>, parts: [PatternPart<Int>]) -> List<List<Int
   map.matching(Pattern.of_parts(parts)).map(entry => entry.key.list())
 }
 
+fn stocked(entries: [(Str, Int)]) -> FragmentMap<u8, Int> {
+  var map = FragmentMap<u8, Int>.new()
+  for (key, value) in entries { map.put(key, value) }
+  map
+}
+
+fn contents(map: FragmentMap<u8, Int>) -> Text {
+  map.entries().map(entry => "{entry.key.utf8_lossy()}={entry.value}").join(" ")
+}
+
+test "a renamed family is found by its new code, and not by its old one" {
+  var map = stocked([("BLT-M6-BR", 15), ("BLT-M8-SS", 120), ("NUT-M8-SS", 300)])
+  expect map.rename("BLT-", "SCREW-") == 2
+  expect contents(map) == "NUT-M8-SS=300 SCREW-M6-BR=15 SCREW-M8-SS=120" and map.size() == 3
+  expect map.containing("LT-").is_empty() and map.get("BLT-M8-SS") is none
+  expect typing(map, "*W-M[68]-*") == "SCREW-M6-BR SCREW-M8-SS"
+  expect listed(map.ending_with("SS")) == "NUT-M8-SS SCREW-M8-SS"
+  expect map.rename("SCREW-", "BLT-") == 2
+  expect contents(map) == "BLT-M6-BR=15 BLT-M8-SS=120 NUT-M8-SS=300"
+}
+
+test "a rename replaces only the beginning, which may be the whole key" {
+  var map = stocked([("ab", 1), ("abab", 2), ("cab", 3)])
+  expect map.rename("ab", "x") == 2
+  expect contents(map) == "cab=3 x=1 xab=2"
+}
+
+test "either beginning of a rename may be empty" {
+  var map = stocked([("", 1), ("M8", 2)])
+  expect map.rename("", "OLD-") == 2
+  expect contents(map) == "OLD-=1 OLD-M8=2"
+  expect map.rename("OLD-", "") == 2
+  expect contents(map) == "=1 M8=2"
+}
+
+test "a rename takes its beginnings literally, and counts 0 if nothing changes" {
+  var map = stocked([("a*1", 1), ("ab1", 2)])
+  expect map.rename("z", "y") == 0
+  expect map.rename("ab", "ab") == 0
+  expect contents(map) == "a*1=1 ab1=2"
+  expect map.rename("a*", "?") == 1
+  expect contents(map) == "?1=1 ab1=2"
+}
+
+test "a rename moves values that can't be copied" {
+  var map = FragmentMap<Int, Ticket>.new()
+  _ = map.put([7, 1], Ticket { number: 1 })
+  _ = map.put([7, 2, 7], Ticket { number: 2 })
+  _ = map.put([8], Ticket { number: 3 })
+  expect map.rename([7], [-1, 0]) == 2
+  expect numbered(map.entries(), ticket => u8(ticket.number))
+    == [([-1, 0, 1], 1), ([-1, 0, 2, 7], 2), ([8], 3)]
+}
+
+port Shelves {
+  release(number: Int)
+}
+
+unique type Reservation { number: Int } cleanup Shelves.release(number)
+
+type FakeShelves {}
+
+FakeShelves is Shelves {
+  fn release(self, _number: Int) {}
+}
+
+test "a rename runs no value's cleanup, even if it's refused" with Shelves = FakeShelves {} {
+  var map = FragmentMap<u8, Reservation>.new()
+  _ = map.put("a1", Reservation { number: 1 })
+  _ = map.put("b1", Reservation { number: 2 })
+  expect map.rename("a", "b") fails KeyTaken { .. }
+  expect map.rename("a", "c") == 1
+  expect Shelves.release never called
+  expect map.entries().map(entry => entry.value.number) == [2, 1]
+}
+
+test "a rename that would replace other keys names the least, and changes nothing" {
+  var map = stocked([("B3", 6), ("B2", 5), ("A3", 3), ("A2", 2), ("A1", 1)])
+  expect map.rename("A", "B") fails KeyTaken { key: ['B', '2'] }
+  expect contents(map) == "A1=1 A2=2 A3=3 B2=5 B3=6"
+  map.remove("B2")
+  expect map.rename("A", "B") fails KeyTaken { key: ['B', '3'] }
+  map.remove("B3")
+  expect map.rename("A", "B") == 3
+  expect contents(map) == "B1=1 B2=2 B3=3"
+}
+
+test "a key can take the place of one that's renamed with it, but not of one that stays" {
+  var map = stocked([("a", 1), ("aa", 2), ("aaa", 3)])
+  expect map.rename("a", "aa") == 3
+  expect contents(map) == "aa=1 aaa=2 aaaa=3"
+  expect map.rename("aa", "a") == 3
+  expect map.rename("aa", "a") fails KeyTaken { key: ['a'] }
+  expect contents(map) == "a=1 aa=2 aaa=3"
+}
+
 // Compares a search with trying the plain matcher on every key.
 fn expect_plain_results(map: FragmentMap<u8, u8>, plain: Map<List<u8>, u8>, pieces: [List<u8>]) {
   found = map.matching(Pattern.of_pieces(pieces.map(piece => piece[..])))
