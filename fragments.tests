@@ -335,6 +335,7 @@ type Step =
   | remove(Word)
   | remove_present(u8)
   | set_present(u8, u8)
+  | rename(Piece, Piece)
   | search(Pieces)
   | search_by_parts(Parts)
 
@@ -369,6 +370,10 @@ fn expect_like_a_map<S: Key + Ordered + Copy + Owned, V: Owned>(
         if edit map.get(key) is some(value) { value = value_of(number) }
         plain[key] = number
       }
+      :rename(old_word, new_word) => {
+        old_beginning = spelled_in(symbols, old_word)
+        expect_plain_rename(edit map, edit plain, old_beginning, spelled_in(symbols, new_word))
+      }
       :search(words) => {
         pieces = words.map(word => spelled_in(symbols, word))
         found = map.matching(Pattern.of_pieces(pieces.map(piece => piece[..])))
@@ -395,6 +400,25 @@ fn expect_like_a_map<S: Key + Ordered + Copy + Owned, V: Owned>(
   }
 
   expect numbered(map.entries(), number_of) == plain_results(plain, [[], []])
+}
+
+// Renames a family in both maps, and compares the counts or the refusals.
+fn expect_plain_rename<S: Key + Ordered + Copy + Owned, V: Owned>(
+  edit map: FragmentMap<S, V>,
+  edit plain: Map<List<S>, u8>,
+  old_beginning: [S],
+  new_beginning: [S],
+) {
+  (renamed, clashes) = model.plainly_renamed(plain, old_beginning, new_beginning)
+  count = map.rename(old_beginning, new_beginning) catch taken {
+    expect clashes.first() == taken.key
+    return
+  }
+
+  expect clashes.is_empty()
+  family_size = plain.count((key, _) => key.starts_with(old_beginning))
+  expect count == if old_beginning == new_beginning { 0 } else { family_size }
+  plain = renamed
 }
 
 fn spelled_in<S: Copy + Owned>(symbols: [S; 3], word: [Letter]) -> List<S> {
@@ -499,6 +523,24 @@ test "every small pattern finds what the plain matcher does, before and after re
 
   for text in model.all_words("ab*", 6) {
     expect_plain_results(map, plain, text.split('*').map(piece => piece.list()))
+  }
+}
+
+test "every small rename, in every map of short keys, does what the plain one does" {
+  words = model.all_words("ab", 2)
+  chosen = each(0..128)  // It has a bit for each of the seven words.
+  for old_beginning in words {
+    for new_beginning in words {
+      var map = FragmentMap<u8, u8> { index: Index.new(leaf_limit: 3), values: [] }
+      var plain = Map<List<u8>, u8>()
+      for at, key in words {
+        if ((chosen >> at) & 1) == 1 { expect map.put(key, u8(at)) == plain.put(key, u8(at)) }
+      }
+
+      expect_plain_rename(edit map, edit plain, old_beginning, new_beginning)
+      for fragment in words { expect_plain_results(map, plain, [[], fragment, []]) }
+      expect map.size() == plain.size and map.values.size == plain.size
+    }
   }
 }
 

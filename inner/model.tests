@@ -46,6 +46,22 @@ fn is_listed<S: Ordered>(members: [Member<S>], symbol: S) -> Bool {
   })
 }
 
+// Builds a second Map, with every key under the name that a rename leaves it. Returns that, and the
+// names that two keys would share, in order.
+pub fn plainly_renamed<S: Key + Ordered + Copy + Owned>(
+  plain: Map<List<S>, u8>,
+  old_beginning: [S],
+  new_beginning: [S],
+) -> (Map<List<S>, u8>, List<List<S>>) {
+  var renamed = Map<List<S>, u8>(), clashes = List<List<S>>()
+  for key, value in plain {
+    name = if key.strip_prefix(old_beginning) is some(rest) { new_beginning + rest } else { key }
+    if renamed.put(name, value) is not none { clashes.push(name) }
+  }
+
+  (renamed, clashes.sorted())
+}
+
 pub fn stars_as_wildcards(text: [u8]) -> Written {
   text.map(symbol => if symbol == '*' { none } else { some(symbol) })
 }
