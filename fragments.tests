@@ -259,6 +259,16 @@ test "a rename moves values that can't be copied" {
     == [([-1, 0, 1], 1), ([-1, 0, 2, 7], 2), ([8], 3)]
 }
 
+test "ten keys are renamed among 100,000" {
+  set_time_limit(120s)
+  var map = FragmentMap<u8, Int>.new()
+  for n in 0..100_000 { map.put("BLT-M8-{n.zero_pad(5)}-SS", n) }
+  expect map.rename("BLT-M8-4173", "OLD-4173") == 10
+  expect map.starting_with("OLD-").map(entry => (entry.key.utf8_lossy(), copy entry.value))
+    == List.filled_by(10, n => ("OLD-4173{n}-SS", 41730 + n))
+  expect map.size() == 100_000
+}
+
 port Shelves {
   release(number: Int)
 }

@@ -24,6 +24,11 @@ fn main() {
     time_search(catalog, codes, text, Pattern.typed(text, byte_marks))
   }
 
+  for (from, to) in [("VALVE-4217", "TAP-4217"), ("VALVE-", "TAP-")] {
+    time_rename(edit catalog, from, to)
+    time_rename(edit catalog, to, from)
+  }
+
   time_each("remove", codes, code => catalog.remove(code) == 1)
 
   time_long_key("random", List.filled_by(1_000_000, _ => u8(rng.below(256))))
@@ -47,6 +52,12 @@ fn time_search(catalog: FragmentMap<u8, Int>, codes: [Text], text: Str, pattern:
   Console.print(
     "{text}: {found} keys in {searched - start}, and {Clock.monotonic() - searched} to scan"
   )
+}
+
+fn time_rename(edit catalog: FragmentMap<u8, Int>, from: Str, to: Str) {
+  start = Clock.monotonic()
+  count = catalog.rename(from, to)
+  Console.print("rename {from} to {to}: {count} keys in {Clock.monotonic() - start}")
 }
 
 fn time_long_key(kind: Str, key: [u8]) {

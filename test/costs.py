@@ -13,6 +13,9 @@ SMALL, LARGE = 500, 10_000
 # or shifts the whole index is twenty times as long.
 MAX_GROWTH = 2
 
+# A rename also looks up each new key, which is one more search of the tree for every thirty or so.
+MAX_RENAME_RATIO = 1.2
+
 # A rotation is two 8-byte numbers. The rest is for spare room in the leaves, the tree's branches,
 # and the keys and values themselves.
 MAX_BYTES_PER_SYMBOL = 48
@@ -31,6 +34,9 @@ CALLS = {
     'map.put("part-00042-bronze", 0) is none': "true",
     'map.remove("part-00042-steel") else -1': "42",
     'map.get("part-00042-steel") else -1': "42",
+    'map.rename("part-0004", "old-0004")': "10",
+    'map.rename("part-0004", "part-0005") catch _ { 0 }': "0",
+    'map.rename("zinc-", "part-")': "0",
     'map.starting_with("part-0004").size': "10",
     'map.ending_with("00042-steel").size': "1",
     'map.containing("00042").size': "1",
@@ -84,6 +90,19 @@ for call in CALLS:
     print(f"{call}: {small} units of work among {SMALL} keys, and {large} among {LARGE}")
     if not 0 < large <= MAX_GROWTH * small:
         sys.exit(f"{call} costs too much more in the large map")
+
+# A small family, and then every key.
+for old, new in (("part-0004", "old-0004"), ("", "old-")):
+    renaming = run(SMALL, f'map.rename("{old}", "{new}")')[1] - filling[SMALL]
+    by_hand = run(
+        SMALL,
+        f'keys = map.starting_with("{old}").map(entry => entry.key.list()); for key in keys {{ '
+        'value = map.remove(key) else panic("it was just found"); '
+        f'map.put(concat(["{new}", key[{len(old)}..]]), value) }}; map.size()',
+    )[1] - filling[SMALL]
+    print(f'renaming "{old}" takes {renaming} units of work, and {by_hand} by hand')
+    if not 0 < renaming <= MAX_RENAME_RATIO * by_hand:
+        sys.exit("a rename costs too much more than finding, removing and putting its keys")
 
 # Each map holds 40,000 symbols, and all of its keys are replaced four times.
 for key_size in (20, 2000):
