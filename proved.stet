@@ -39,7 +39,7 @@ fn edit_value<S: Key + Ordered + Copy + Owned, V: Owned>(
   if edit map.get(key) is some(value) { value = new_value }
 }
 
-// The next five are about the harm that a user would see, and don't rely on what `fits` means.
+// The next seven are about the harm that a user would see, and don't rely on what `fits` means.
 
 // A key that was just stored is found by any part of it, whatever its symbols are.
 pub fn put_then_search(edit map: FragmentMap<u8, Int>, key: [u8], start: Size, end: Size) -> Bool {
@@ -58,6 +58,39 @@ pub fn remove_then_search(edit map: FragmentMap<u8, Int>, key: [u8], wanted: Pat
 
   map.remove(key)
   is_listed(map.matching(wanted), key)
+}
+
+// A key is found under its new name if a rename succeeds, and under its old one if not.
+pub fn rename_then_follow(
+  edit map: FragmentMap<u8, Int>,
+  old_beginning: [u8],
+  new_beginning: [u8],
+) {
+  claim every rest: List<u8> {
+    if (old map).value_of(old_beginning + rest) is some(value) {
+      map.value_of(if succeeds { new_beginning + rest } else { old_beginning + rest }) == value
+    }
+  }
+
+  map.rename(old_beginning, new_beginning)
+  prove every rest: List<u8> {
+    (old map).arriving_at(new_beginning + rest, old_beginning, new_beginning)
+      == (old map).value_of(old_beginning + rest)
+  }
+}
+
+// However a rename ends, it harms no key outside the family.
+pub fn rename_beside(
+  edit map: FragmentMap<u8, Int>,
+  other: [u8],
+  old_beginning: [u8],
+  new_beginning: [u8],
+) {
+  claim if (old map).has(other) and not other.starts_with(old_beginning) {
+    map.value_of(other) == (old map).value_of(other)
+  }
+
+  map.rename(old_beginning, new_beginning)
 }
 
 // A key that's found is long enough to give each piece symbols of its own.
@@ -219,6 +252,7 @@ fn call_everything<S: Key + Ordered + Copy + Owned, V: Owned>(
   _ = (map.starting_with(key), map.ending_with(key), map.containing(key), map.entries())
   if map.matching(Pattern.parse(key, wildcard)).is_empty() { map = FragmentMap.new() }
   _ = map.matching(Pattern.of_parts([:plain(key.list()), :any_symbol]))
+  _ = map.rename(key, [wildcard]) catch _ { return }
   [a, b, c, d, e, f, g, ..] = key else return
   _ = map.matching(Pattern.typed(key, Marks.new(a, b, c, d, e, f, g))) catch _ { return }
 }

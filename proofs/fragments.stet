@@ -1,0 +1,126 @@
+// Why taking a family of keys out, and putting it back under a new beginning, renames it.
+
+part of fragments
+
+spec fn is_in_family<S: Exact + Equal>(key: [S], beginning: [S], rests: [List<S>]) -> Bool {
+  any rest in rests { key == beginning + rest }
+}
+
+spec fn FragmentMap.is_without_family(self, before: FragmentMap<S, V>, beginning: [S]) -> Bool {
+  every key: List<S> {
+    if pattern.occurs_at(key, beginning, 0) {
+      @value_of(key) is none
+    } else {
+      identical(@value_of(key), before.value_of(key))
+    }
+  }
+}
+
+proof fn no_ending_leaves_the_beginning<S: Equal + Owned>(beginning: [S]) {
+  spec prefix = Prefix<S>.across([], beginning)
+
+  claim every key: List<S> {
+    prefix.is_found_in(key) == pattern.occurs_at(key, beginning, 0)
+  } by {
+    prove Rotation.of(key, key.size).starts_with(prefix) == pattern.occurs_at(key, beginning, 0)
+  }
+}
+
+proof fn slots_give_the_family<S: Key + Ordered + Copy + Owned, V: Owned>(
+  map: FragmentMap<S, V>,
+  beginning: [S],
+  slots: [Slot],
+  rests: [List<S>],
+) {
+  require every slot: Slot {
+    slots.has(slot)
+      == (map.index.is_used(slot) and pattern.occurs_at(map.index.key_at(slot), beginning, 0))
+  }
+
+  require slots.all_distinct(slot => slot), rests.size == slots.size
+  require every i, rest in rests { map.index.holds(slots[i], beginning + rest) }
+
+  claim map.is_whole_family(beginning, rests)
+
+  prove every i, rest in rests { map.index.slot_of(beginning + rest) == slots[i] }
+  prove every rest: List<S> {
+    if map.value_of(beginning + rest) is not none { rests.has(rest) }
+  } by {
+    if map.index.slot_of(beginning + rest) is some(slot) {
+      prove slots.has(slot)
+      if slots.find(slot) is some(at) { prove rests[at] == rest }
+    }
+  }
+}
+
+proof fn family_has_every_key<S: Key + Ordered + Copy + Owned, V: Owned>(
+  map: FragmentMap<S, V>,
+  beginning: [S],
+  rests: [List<S>],
+) {
+  require map.is_whole_family(beginning, rests)
+
+  claim every key: List<S> {
+    is_in_family(key, beginning, rests)
+      == (pattern.occurs_at(key, beginning, 0) and map.value_of(key) is not none)
+  } by {
+    if pattern.occurs_at(key, beginning, 0) {
+      prove key == beginning + key[beginning.size..]
+      prove rests.has(key[beginning.size..]) == (map.value_of(key) is not none)
+    }
+  }
+}
+
+proof fn new_names_are_free<S: Key + Ordered + Copy + Owned, V: Owned>(
+  before: FragmentMap<S, V>,
+  emptied: FragmentMap<S, V>,
+  old_beginning: [S],
+  new_beginning: [S],
+  rests: [List<S>],
+) {
+  require before.is_whole_family(old_beginning, rests)
+  require emptied.is_without_family(before, old_beginning)
+  require every rest in rests {
+    key = new_beginning + rest
+    pattern.occurs_at(key, old_beginning, 0) or before.value_of(key) is none
+  }
+
+  claim every rest in rests { emptied.value_of(new_beginning + rest) is none }
+  claim every key: List<S> { not before.is_in_the_way(key, old_beginning, new_beginning) } by {
+    if before.arriving_at(key, old_beginning, new_beginning) is not none {
+      prove rests.has(key[new_beginning.size..])
+      prove key == new_beginning + key[new_beginning.size..]
+    }
+  }
+}
+
+proof fn moving_is_renaming<S: Key + Ordered + Copy + Owned, V: Owned>(
+  before: FragmentMap<S, V>,
+  emptied: FragmentMap<S, V>,
+  after: FragmentMap<S, V>,
+  old_beginning: [S],
+  new_beginning: [S],
+  rests: [List<S>],
+) {
+  require before.is_whole_family(old_beginning, rests)
+  require emptied.is_without_family(before, old_beginning)
+  require every rest in rests {
+    identical(after.value_of(new_beginning + rest), before.value_of(old_beginning + rest))
+  }
+
+  require every key: List<S> {
+    is_in_family(key, new_beginning, rests) or identical(after.value_of(key), emptied.value_of(key))
+  }
+
+  claim every key: List<S> {
+    identical(after.value_of(key), before.value_once_renamed(key, old_beginning, new_beginning))
+  } by {
+    if pattern.occurs_at(key, new_beginning, 0)
+        and rests.find(key[new_beginning.size..]) is some(at) {
+      prove key == new_beginning + rests[at]
+    } else {
+      prove not is_in_family(key, new_beginning, rests)
+      prove before.arriving_at(key, old_beginning, new_beginning) is none
+    }
+  }
+}
