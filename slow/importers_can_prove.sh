@@ -41,18 +41,20 @@ END
   report=$(stet prove --thorough 2>&1) || { echo "With $1 symbols: $report"; exit 1; }
 }
 
-# A blank holds a stored function, so the proofs differ in a project that never makes one.
-expect_proved_both_ways() {
+# A blank holds a stored function, so the proofs differ in a project that never makes one. Those of
+# a rename are only made in a project that calls it.
+expect_proved_each_way() {
   expect_proved "$1" "$2" '// No blanks here.'
   expect_proved "$1" "$2"
+  expect_proved "$1" "$2" 'map.rename([symbol], [symbol, symbol])'
 }
 
-expect_proved_both_ways u8 1
-expect_proved_both_ways u16 1
-expect_proved_both_ways Int 1
-expect_proved_both_ways Bool true
-expect_proved_both_ways Char "'a'"
-expect_proved_both_ways Text '"a"'
-expect_proved_both_ways 'List<u8>' '[1]'
-expect_proved_both_ways '(Int, Bool)' '(1, true)'
-expect_proved_both_ways Stop 'Stop { line: 1, name: "a" }'
+expect_proved_each_way u8 1
+expect_proved_each_way u16 1
+expect_proved_each_way Int 1
+expect_proved_each_way Bool true
+expect_proved_each_way Char "'a'"
+expect_proved_each_way Text '"a"'
+expect_proved_each_way 'List<u8>' '[1]'
+expect_proved_each_way '(Int, Bool)' '(1, true)'
+expect_proved_each_way Stop 'Stop { line: 1, name: "a" }'
