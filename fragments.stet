@@ -7,7 +7,6 @@ part proofs/fragments
 import ./inner/blank
 import ./inner/index { Index, Slot }
 import ./inner/pattern
-import ./inner/rotation { Prefix, Rotation }
 import ./inner/search
 import ./inner/token
 import ./inner/typed
@@ -220,7 +219,6 @@ fn FragmentMap.rests_after(self, beginning: [S]) -> List<List<S>> {
   }
 
   slots = @index.slots(:across([], beginning))
-  proof no_ending_leaves_the_beginning(beginning)
   rests = slots.map(slot => @index.key(slot)[beginning.size..].list())
   proof slots_give_the_family(self, beginning, slots, rests)
   rests
@@ -237,6 +235,8 @@ fn FragmentMap.remove_family(edit self, beginning: [S], rests: [List<S>]) -> Lis
   var values = List<V>()
   for at, rest in rests {
     invariant values.size == at and @size() == (old self).size() - at
+
+    // Each value is at its rest's position, which is how it finds its key again.
     invariant every i, value in values {
       identical(some(value), (old self).value_of(beginning + rests[i]))
     }

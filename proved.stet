@@ -73,10 +73,6 @@ pub fn rename_then_follow(
   }
 
   map.rename(old_beginning, new_beginning)
-  prove every rest: List<u8> {
-    (old map).arriving_at(new_beginning + rest, old_beginning, new_beginning)
-      == (old map).value_of(old_beginning + rest)
-  }
 }
 
 // However a rename ends, it harms no key outside the family.

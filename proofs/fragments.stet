@@ -16,16 +16,6 @@ spec fn FragmentMap.is_without_family(self, before: FragmentMap<S, V>, beginning
   }
 }
 
-proof fn no_ending_leaves_the_beginning<S: Equal + Owned>(beginning: [S]) {
-  spec prefix = Prefix<S>.across([], beginning)
-
-  claim every key: List<S> {
-    prefix.is_found_in(key) == pattern.occurs_at(key, beginning, 0)
-  } by {
-    prove Rotation.of(key, key.size).starts_with(prefix) == pattern.occurs_at(key, beginning, 0)
-  }
-}
-
 proof fn slots_give_the_family<S: Key + Ordered + Copy + Owned, V: Owned>(
   map: FragmentMap<S, V>,
   beginning: [S],
@@ -41,16 +31,6 @@ proof fn slots_give_the_family<S: Key + Ordered + Copy + Owned, V: Owned>(
   require every i, rest in rests { map.index.holds(slots[i], beginning + rest) }
 
   claim map.is_whole_family(beginning, rests)
-
-  prove every i, rest in rests { map.index.slot_of(beginning + rest) == slots[i] }
-  prove every rest: List<S> {
-    if map.value_of(beginning + rest) is not none { rests.has(rest) }
-  } by {
-    if map.index.slot_of(beginning + rest) is some(slot) {
-      prove slots.has(slot)
-      if slots.find(slot) is some(at) { prove rests[at] == rest }
-    }
-  }
 }
 
 proof fn family_has_every_key<S: Key + Ordered + Copy + Owned, V: Owned>(
@@ -64,10 +44,7 @@ proof fn family_has_every_key<S: Key + Ordered + Copy + Owned, V: Owned>(
     is_in_family(key, beginning, rests)
       == (pattern.occurs_at(key, beginning, 0) and map.value_of(key) is not none)
   } by {
-    if pattern.occurs_at(key, beginning, 0) {
-      prove key == beginning + key[beginning.size..]
-      prove rests.has(key[beginning.size..]) == (map.value_of(key) is not none)
-    }
+    if pattern.occurs_at(key, beginning, 0) { prove key == beginning + key[beginning.size..] }
   }
 }
 
@@ -86,12 +63,7 @@ proof fn new_names_are_free<S: Key + Ordered + Copy + Owned, V: Owned>(
   }
 
   claim every rest in rests { emptied.value_of(new_beginning + rest) is none }
-  claim every key: List<S> { not before.is_in_the_way(key, old_beginning, new_beginning) } by {
-    if before.arriving_at(key, old_beginning, new_beginning) is not none {
-      prove rests.has(key[new_beginning.size..])
-      prove key == new_beginning + key[new_beginning.size..]
-    }
-  }
+  claim every key: List<S> { not before.is_in_the_way(key, old_beginning, new_beginning) }
 }
 
 proof fn moving_is_renaming<S: Key + Ordered + Copy + Owned, V: Owned>(
@@ -119,7 +91,6 @@ proof fn moving_is_renaming<S: Key + Ordered + Copy + Owned, V: Owned>(
         and rests.find(key[new_beginning.size..]) is some(at) {
       prove key == new_beginning + rests[at]
     } else {
-      prove not is_in_family(key, new_beginning, rests)
       prove before.arriving_at(key, old_beginning, new_beginning) is none
     }
   }
