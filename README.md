@@ -25,12 +25,25 @@ demo/main.stet is a longer program. Build it with `stet build demo/main.stet -o 
 | `put(key, value)` | Stores a value, and returns the one that it replaces. |
 | `get(key)`, `has(key)` | Looks up a whole key. You can change the value in place. |
 | `remove(key)` | Takes a key out and returns its value. |
+| `rename(old_beginning, new_beginning)` | Gives a family of keys a new beginning, and returns how many it renamed. |
 | `size()`, `is_empty()`, `entries()` | Counts or lists what's there. |
 | `starting_with(beginning)`, `ending_with(ending)` | Finds keys by one end. |
 | `containing(fragment)` | Finds keys that have the fragment anywhere, even at an end. |
 | `matching(pattern)` | Finds keys that match a pattern from end to end. |
 
 A search returns a list of entries, each with a `key` and a `value` that are borrowed from the map. It lists each key once, in ascending order. The empty key is a key like any other, and an empty fragment is in every key. To remove what a search found, copy its keys first, with `.map(entry => entry.key.list())`.
+
+## Renaming
+```stet
+count = stock.rename("BLT-", "BOLT-") catch taken {
+  Console.print("{taken.key.utf8_lossy()} is already a part, so nothing was renamed.")
+  return
+}
+```
+
+Each key that starts with the old beginning, or is just that, gets the new one in its place. It keeps its other symbols and its value, which is moved and never copied. Both beginnings are plain symbols, and either may be empty. If no key has the old beginning, or the two are the same, nothing changes and the count is 0.
+
+**A rename never replaces another key.** If a new name belongs to a key that isn't being renamed, the call fails with `KeyTaken` and changes nothing. Its `key` is the least such name. A key that's renamed too isn't in the way, so renaming `a` to `aa` turns `a` and `aa` into `aa` and `aaa`.
 
 ## Patterns
 A wildcard stands for any run of symbols, even an empty one. Pieces match in order and never overlap, so `ab*ba` finds `abba` but not `aba`. A pattern with no wildcard or blank finds just that key. No symbol is reserved:
@@ -99,6 +112,7 @@ These are from bench/main.stet, with a million part codes of about 14 bytes, whi
 |-|-|
 | `put` of a new key, or `remove` | 35 µs |
 | `get` | 2 µs |
+| `rename` | 20 to 70 µs for each key that it renames |
 | A search that finds 15 to 250 keys | 20 to 90 µs, where a scan of every key takes 3 to 20 ms |
 | A search that finds a quarter of the keys | 42 ms, where a scan takes 8 ms and doesn't sort |
 | A search with blanks and a rare piece | 50 µs |
@@ -115,6 +129,8 @@ A search reads its pattern and counts the pieces once. A run of wildcards costs 
 - Any key, typed with each symbol escaped, finds just itself, whatever the marks are.
 - `Marks.new` fails just when two of the marks are the same.
 - `put` and `remove` return the old value, change only that key, and keep the size right.
+- A rename that succeeds moves each key that has the old beginning to its new name, with its value and all of its symbols after the beginning. It leaves no old name behind, unless that's also a new one, and adds or changes no other key. It returns the number of those keys, or 0 if the beginnings are the same.
+- A rename fails just when a new name belongs to a key that isn't being renamed. It then names such a key, and the map is exactly as it was. That it names the least is only tested.
 - `size` is the number of keys, and `is_empty` is true just when there are none.
 - `get` finds the stored value, and an edit through it changes only that key.
 - The index holds every rotation of every key and nothing else, so a removed key leaves none behind. Its tree stays balanced, and no leaf of it holds more than 128 rotations.
@@ -132,10 +148,10 @@ A search reads its pattern and counts the pieces once. A run of wildcards costs 
 - They take the standard library's claims as given, including some that it doesn't prove, such as those that sorting relies on.
 
 ## What's only tested or checked
-- The tests compare the package with a Map that's searched by a plain matcher, for eight types of symbol, with blanks and without.
+- The tests compare the package with a Map that's searched by a plain matcher, for eight types of symbol, with blanks and without. They compare renames with building a second Map, for those types and for every map of keys of up to two `a`s and `b`s.
 - What a typed text means, and which mistake it has and where, are compared with a plain reader, on every short text of marks and on generated ones.
-- test/costs.py shows that `put`, `remove`, `get` and a narrow search take at most twice the work in a map that's twenty times as large. It also shows that keys of 20 or 2,000 bytes take at most 48 bytes for each of theirs, as they come and go. Times are only measured.
+- test/costs.py shows that `put`, `remove`, `get`, a narrow search and renaming a small family take at most twice the work in a map that's twenty times as large, and that a rename takes at most 1.2 times the work of finding, removing and putting its keys. It also shows that keys of 20 or 2,000 bytes take at most 48 bytes for each of theirs, as they come and go. Times are only measured.
 - test/pattern_costs.py shows that a longer pattern doesn't multiply the work for each key, and that matching takes linear work on repetitive patterns and keys. For blanks, it shows that work grows no faster than the two lengths multiplied, that a range's width costs nothing, and that reading a text takes linear work.
 - test/floats_are_refused.sh shows that a map whose symbols are or hold floats doesn't compile, and nor does a blank for a float.
-- slow/importers_can_prove.sh shows that a project that imports the package passes `stet prove`, for nine types of symbol, whether or not it uses blanks. It takes over a minute, so `stet test --scripts` doesn't run it. Run it from this folder when you change a proof.
+- slow/importers_can_prove.sh shows that a project that imports the package passes `stet prove`, for nine types of symbol, whether it uses blanks, renames keys or does neither. It takes over a minute, so `stet test --scripts` doesn't run it. Run it from this folder when you change a proof.
 - `of_pieces` checks at run time that it has a piece, and panics if it doesn't.
