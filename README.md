@@ -125,27 +125,31 @@ A search reads its pattern and counts the pieces once. A run of wildcards costs 
 ## What's proved
 - Each search returns exactly the matching keys, each once, in ascending order and with its value.
 - The pieces of a pattern never share a symbol.
-- A pattern that's built from parts matches just the keys that can be cut into one stretch for each part. A blank's stretch is exactly one symbol, which it allows. A typed pattern is matched in the same way, but which parts a text stands for is only tested.
+- A pattern that's built from parts matches just the keys that are made of those parts, in order. A blank takes exactly one symbol, which it allows.
 - Any key, typed with each symbol escaped, finds just itself, whatever the marks are.
 - `Marks.new` fails just when two of the marks are the same.
 - `put` and `remove` return the old value, change only that key, and keep the size right.
-- A rename that succeeds moves each key that has the old beginning to its new name, with its value and all of its symbols after the beginning. It leaves no old name behind, unless that's also a new one, and adds or changes no other key. It returns the number of those keys, or 0 if the beginnings are the same.
+- A rename that succeeds moves each key that has the old beginning to its new name, with its value and all of its symbols after the beginning. It leaves no old name behind, unless that's also a new one, and adds or changes no other key. It returns how many keys it moved, which is 0 if the beginnings are the same.
 - A rename fails just when a new name belongs to a key that isn't being renamed. It then names such a key, and the map is exactly as it was. That it names the least is only tested.
 - `size` is the number of keys, and `is_empty` is true just when there are none.
 - `get` finds the stored value, and an edit through it changes only that key.
 - The index holds every rotation of every key and nothing else, so a removed key leaves none behind. Its tree stays balanced, and no leaf of it holds more than 128 rotations.
-- A removed key's slot is reused, so the map never has more slots than the most keys that it has held at once.
-- `matching` only tries its pattern on keys that have its rarest piece. It, `starting_with`, `ending_with` and `containing` each try no more keys than the number of times that piece occurs. The two ends count as one piece, which every key has once if both are empty. With a blank, two empty ends only count if there's no other piece.
-- Every call ends, and none panics unless memory runs out or `of_pieces` is given no pieces. So no typed text stops the program.
-- None of this makes an exception for any symbol.
+- Each key is stored in a slot, and a removed key's slot is reused. So the map never has more slots than the most keys that it has held at once.
+- `matching` only tries its pattern on keys that have its rarest piece. It, `starting_with`, `ending_with` and `containing` each try no more keys than the number of times that piece occurs.
+  - A pattern's beginning and ending count as one piece. If both are empty, every key has that piece once, so `*a*` tries every key when there are at least as many `a`s as keys.
+  - A pattern with a blank only counts two empty ends as a piece if it has no other.
+- Every call ends, and none panics unless memory runs out or `of_pieces` is given no pieces. So no typed text crashes the program, though a long one can make a search slow.
+- No symbol is reserved, so all of this holds whichever symbols a key has.
 
 ### Where the proofs stop
-- They're for the seven types of map in proved.stet: from `u8`, `Int` or `Text` symbols to `Int` values, from `u8` to an optional or to a record that holds floats, from `Char` to `Text`, and from a record to a value that can't be copied. Your own `stet prove` proves the claims that it relies on again, for your types.
-- That fails if your symbol is a recursive type, such as a tree, because the prover doesn't know that its `<` is an order. The map works, but your `stet prove` won't pass, so number such symbols and use the numbers.
+- **What a typed text means is only tested,** unless every symbol in it is escaped. So is which mistake it has, and that `Marks.new`, `byte_marks` and `char_marks` give each mark the right role.
+- The limit on a search counts the keys that it tries, and not its time. It takes the pattern's pieces as given. That a typed or built pattern keeps each stretch of plain symbols as a piece isn't proved, though it's tested for typed ones.
+- The proofs are for the seven types of map in proved.stet: from `u8`, `Int` or `Text` symbols to `Int` values, from `u8` to an optional or to a record that holds floats, from `Char` to `Text`, and from a record to a value that can't be copied. For your types, your own `stet prove` only tries the claims that your program relies on.
+- **A claim of yours about a search's answer may not be provable, even for those seven.** A simple one passes with `u8` or `Int` symbols. With `Char`, `Text`, `u16` or `List<u8>`, the prover gives up inside this package. REVIEWS.md has the case.
+- If your symbol is a recursive type, such as a tree, the map works but your `stet prove` won't pass, because the prover doesn't know that its `<` is an order. Number such symbols, and use the numbers.
 - A module that says `must not panic` can't call the map, because the proof that it doesn't panic isn't passed on to importers. `must only panic explicitly` works.
-- The limit on a search is about the keys that it tries its pattern on, and not about its other work.
 - A call's use of the stack is bounded, but its caller has to leave room for it.
-- They take the standard library's claims as given, including some that it doesn't prove, such as those that sorting relies on.
+- The proofs take the standard library's claims as given, including some that it doesn't prove, such as those that sorting relies on.
 
 ## What's only tested or checked
 - The tests compare the package with a Map that's searched by a plain matcher, for eight types of symbol, with blanks and without. They compare renames with building a second Map, for those types and for every map of keys of up to two `a`s and `b`s.
@@ -153,5 +157,5 @@ A search reads its pattern and counts the pieces once. A run of wildcards costs 
 - test/costs.py shows that `put`, `remove`, `get`, a narrow search and renaming a small family take at most twice the work in a map that's twenty times as large, and that a rename takes at most 1.2 times the work of finding, removing and putting its keys. It also shows that keys of 20 or 2,000 bytes take at most 48 bytes for each of theirs, as they come and go. Times are only measured.
 - test/pattern_costs.py shows that a longer pattern doesn't multiply the work for each key, and that matching takes linear work on repetitive patterns and keys. For blanks, it shows that work grows no faster than the two lengths multiplied, that a range's width costs nothing, and that reading a text takes linear work.
 - test/floats_are_refused.sh shows that a map whose symbols are or hold floats doesn't compile, and nor does a blank for a float.
-- slow/importers_can_prove.sh shows that a project that imports the package passes `stet prove`, for nine types of symbol, whether it uses blanks, renames keys or does neither. It takes over a minute, so `stet test --scripts` doesn't run it. Run it from this folder when you change a proof.
+- slow/importers_can_prove.sh shows that a project that imports the package, and has no claims of its own, passes `stet prove`, for nine types of symbol, whether it uses blanks, renames keys or does neither. It takes over a minute, so `stet test --scripts` doesn't run it. Run it from this folder when you change a proof.
 - `of_pieces` checks at run time that it has a piece, and panics if it doesn't.
