@@ -67,3 +67,37 @@ README.md names each of these gaps, so none is a bug, but each could hurt a user
   has 6 and 7 s. They were as slow before blanks and renames were added.
 - Two slips, in a copy. The proofs caught an endless loop. They passed a `Marks.new` that swaps two
   marks, which the tests caught.
+
+## 2027-01-08, a second review, at 431276a
+I looked where the first review didn't, and found no new bug. Its bug is still there, with `Char`.
+
+### For the owner to decide
+README.md or NOTES.md names each of these gaps, so neither is a bug, but each could hurt a user.
+- **In a map of bytes, a letter such as `é` in a typed choice finds the wrong keys, with no warning.**
+  With the keys `cafe`, `café` and `cafè`, `caf[eé]` finds only `cafe`, `*[é]*` finds `cafè` as well
+  as `café`, and `caf[!é]*` misses `cafè`. Likewise, the Cyrillic `[Р]*` finds `СА-1`. That follows
+  the ticket, since the choice lists the letter's two bytes, and a map of `Char`s gets the first three
+  right. But README.md only says that `é` takes two blanks, and whoever types in a search box can't
+  choose the type. Should it warn that a choice of bytes can't hold such a letter?
+- **A removed key keeps the room of its whole value, if that has a fixed size.** NOTES.md says "a
+  little memory". A map that had held 100,000 values of `[u8; 4096]` still took 400 MB once it was
+  empty. With the same bytes in a `List<u8>` it took 10 MB. Should README.md say to box large values?
+
+### What I tried
+- 24,000 calls for each of 16 types of symbol, against a separate model that works on the symbols'
+  ranks. They mixed puts, removals, renames, copies of the map and built patterns, on repetitive keys
+  of up to 150 symbols, with pieces on both sides of the 16-symbol limit. The types included signed,
+  `u64` and `i128` numbers, arrays, a padded record, `Decimal`, `Duration`, `Box` and `Frozen`. All
+  agreed, and so did 4,500 calls for each type when built for JavaScript and for WebAssembly.
+- An importer's `stet prove`, with no claims, for 14 more types of symbol and five of value, among
+  them a recursive one and a map inside a map. Then with claims about `get` and a rename's size for
+  `u8`, `Char` and `Text`, about a search with other values for `u8` and `Int`, and with
+  `must terminate` and `must only panic explicitly`. All passed, as did `stet prove deps` there and
+  the package's own `stet release`.
+- Removing, renaming or editing through a key that a search had lent. The compiler refuses each, and
+  with the key copied first they're quick. It also refuses to assign to what `get` returns, so a key
+  can't be left with no value.
+- 20,000 URLs of `Char`s that share their first 203, and 50,000 overlapping DNA reads of 150 bytes.
+  Each set took 11 to 13 s to put, and renaming all the URLs took 13 s. No search took over 0.2 s.
+- A million rising codes through a window of 1,000, at a steady speed. A frozen map searched by 64
+  tasks, values of 64 KB, and `==` between typed, built and parsed patterns.
