@@ -145,7 +145,6 @@ A search reads its pattern and counts the pieces once. A run of wildcards costs 
 - **What a typed text means is only tested,** unless every symbol in it is escaped. So is which mistake it has, and that `Marks.new`, `byte_marks` and `char_marks` give each mark the right role.
 - The limit on a search counts the keys that it tries, and not its time. It takes the pattern's pieces as given. That a typed or built pattern keeps each stretch of plain symbols as a piece isn't proved, though it's tested for typed ones.
 - The proofs are for the seven types of map in proved.stet: from `u8`, `Int` or `Text` symbols to `Int` values, from `u8` to an optional or to a record that holds floats, from `Char` to `Text`, and from a record to a value that can't be copied. For your types, your own `stet prove` only tries the claims that your program relies on.
-- **A claim of yours about a search's answer may not be provable, even for those seven.** A simple one passes with `u8` or `Int` symbols. With `Char`, `Text`, `u16` or `List<u8>`, the prover gives up inside this package. REVIEWS.md has the case.
 - If your symbol is a recursive type, such as a tree, the map works but your `stet prove` won't pass, because the prover doesn't know that its `<` is an order. Number such symbols, and use the numbers.
 - A module that says `must not panic` can't call the map, because the proof that it doesn't panic isn't passed on to importers. `must only panic explicitly` works.
 - A call's use of the stack is bounded, but its caller has to leave room for it.
@@ -157,5 +156,6 @@ A search reads its pattern and counts the pieces once. A run of wildcards costs 
 - test/costs.py shows that `put`, `remove`, `get`, a narrow search and renaming a small family take at most twice the work in a map that's twenty times as large, and that a rename takes at most 1.2 times the work of finding, removing and putting its keys. It also shows that keys of 20 or 2,000 bytes take at most 48 bytes for each of theirs, as they come and go. Times are only measured.
 - test/pattern_costs.py shows that a longer pattern doesn't multiply the work for each key, and that matching takes linear work on repetitive patterns and keys. For blanks, it shows that work grows no faster than the two lengths multiplied, that a range's width costs nothing, and that reading a text takes linear work.
 - test/floats_are_refused.sh shows that a map whose symbols are or hold floats doesn't compile, and nor does a blank for a float.
-- slow/importers_can_prove.sh shows that a project that imports the package, and has no claims of its own, passes `stet prove`, for nine types of symbol, whether it uses blanks, renames keys or does neither. It takes over a minute, so `stet test --scripts` doesn't run it. Run it from this folder when you change a proof.
+- slow/importers_can_prove.sh shows that a project that imports the package, and has no claims of its own, passes `stet prove`, for nine types of symbol, whether it uses blanks, renames keys or does neither.
+- slow/importers_can_claim.sh shows that an importer's own claims about each kind of search are proved with no steps, for `Char`, `Text`, `u16`, `i16`, `u32`, `i32`, `List<u8>`, `u8` and `Int` symbols. The scripts in slow/ take over a minute, so `stet test --scripts` doesn't run them. Run them from this folder when you change or prune a proof.
 - `of_pieces` checks at run time that it has a piece, and panics if it doesn't.

@@ -147,7 +147,7 @@ pub fn Index.sort_by_key(self, edit slots: [Slot]) {
     every i in 0..j { @key_at(slots[i]) < @key_at(slots[j]) }
   }
 
-  slots.sort_by(slot => key_in(@keys, slot))
+  sort_slots(@keys, edit slots)
   proof sorted_keys_ascend(self, slots)
 }
 
@@ -195,6 +195,23 @@ fn position_of_cut<S: Ordered>(keys: Keys<S>, cuts: Rope<Cut>, own: Cut) -> Size
   // Comparing the rotation with itself would read the whole key, for each of the key's offsets.
   wanted = rotation_at(keys, own)
   cuts.partition_point(cut => cut != own and rotation_at(keys, cut).precedes(wanted))
+}
+
+// This takes just the keys. With the claims of a whole Index to search through, an importer's
+// prover gives up on the sort for most types of symbol.
+fn sort_slots<S: Ordered>(keys: Keys<S>, edit slots: [Slot]) {
+  proved require every slot in slots { slot < keys.size and keys[slot] is not none }
+  claim is_permutation(slots, old slots)
+  claim every j in 0..slots.size {
+    every i in 0..j {
+      not (stored_key(keys, slots[j]) < stored_key(keys, slots[i]))
+    }
+  }
+
+  slots.sort_by(slot => key_in(keys, slot))
+
+  // This keeps an importer's proof short.
+  prove every slot in slots { slot < keys.size and keys[slot] is not none }
 }
 
 fn rotation_at<S: Ordered>(keys: Keys<S>, cut: Cut) -> Rotation<S> {

@@ -71,6 +71,9 @@ pub fn Pattern.typed<S: Key + Ordered>(text: [S], marks: Marks<S>) -> Pattern<S>
     }
   }
 
+  // This saves a caller's proof from guessing the key.
+  claim if typed.is_all_escaped(text, marks) { succeeds }
+
   tokens = typed.tokens(text, marks)
   prove every key: List<S> {
     every symbols: List<S> {

@@ -130,6 +130,10 @@ pub spec fn Token.can_be(self, symbol: S) -> Bool {
 
 // What parts mean: the symbols can be cut into one stretch for each part, in order.
 pub spec fn parts_fit<S: Ordered>(parts: [Part<S>], symbols: [S]) -> Bool {
+  // These save a caller's proof from guessing the cut, where it's at either end.
+  claim if parts.size == 1 { result == parts[0].covers(symbols) }
+  claim if parts is [first, :wildcard] and first.covers(symbols) { result }
+
   last = parts.size - 1
   if last < 0 { return symbols.size == 0 }
   any cut in 0..=symbols.size {

@@ -77,12 +77,14 @@ pub const char_marks = Marks<Char> {
 // Returns what the text stands for, or fails with the first mistake that's met from the left.
 pub fn tokens<S: Key + Ordered + Copy + Owned>(text: [S], marks: Marks<S>) -> List<Token<S>>
     fails Mistake {
+  claim if is_all_escaped(text, marks) { succeeds }
   claim every key: List<S> {
     if is_escaped_form(text, key, marks) { succeeds and token.spell(result, key) }
   }
 
   var read_so_far = List<Token<S>>(), at: Size = 0
   while at < text.size {
+    invariant if is_all_escaped(text, marks) { at % 2 == 0 }
     invariant every key: List<S> {
       if is_escaped_form(text, key, marks) {
         at == 2 * read_so_far.size
@@ -165,6 +167,11 @@ fn symbol_at<S: Equal + Copy + Owned>(text: [S], at: Size, marks: Marks<S>) -> (
 pub spec fn is_escaped_form<S: Equal + Copy + Owned>(text: [S], key: [S], marks: Marks<S>) -> Bool {
   text.size == 2 * key.size
     and every at, symbol in key { text[2 * at] == marks.escape and text[2 * at + 1] == symbol }
+}
+
+// Whether the text is the escaped form of some key.
+pub spec fn is_all_escaped<S: Equal + Copy + Owned>(text: [S], marks: Marks<S>) -> Bool {
+  text.size % 2 == 0 and every at, symbol in text { at % 2 == 1 or symbol == marks.escape }
 }
 
 spec fn all_differ<S: Exact + Equal>(marks: [S]) -> Bool { marks.all_distinct(mark => mark) }

@@ -16,7 +16,10 @@ expect_proved() {
   cd app
   report=$(stet add "$package" parts/fragments 2>&1) || { echo "$report"; exit 1; }
   mv ../main.stet src/main.stet
-  report=$(stet prove 2>&1) || { echo "For $1: $report"; exit 1; }
+
+  # An importer doesn't have our cache. With it, stet would also take this project for an edit of the
+  # last one, and cut its search short.
+  report=$(stet prove --fresh 2>&1) || { echo "For $1: $report"; exit 1; }
 }
 
 # Takes a type of symbol, a type of value, a value and a search.
@@ -99,8 +102,9 @@ fn by_parts(edit map: Catalog, key: [Symbol], value: Value) -> Bool {
 fn by_choice(edit map: Catalog, symbol: Symbol, value: Value) -> Bool {
   claim result
 
-  map.put([symbol], value)
-  map.matching(Pattern.of_parts([:one_of([:symbol(symbol)])])).any(entry => entry.key == [symbol])
+  key: List<Symbol> = [symbol]
+  map.put(key, value)
+  map.matching(Pattern.of_parts([:one_of([:symbol(symbol)])])).any(entry => entry.key == key)
 }
 
 fn by_typing(symbol: Symbol, marks: Marks<Symbol>) -> Bool {

@@ -103,7 +103,7 @@ proof fn keys_are_distinct<S: Ordered + Copy + Owned>(index: Index<S>, a: Slot, 
 proof fn sorted_keys_ascend<S: Ordered + Copy + Owned>(index: Index<S>, slots: [Slot]) {
   require every slot in slots { index.is_used(slot) }, slots.all_distinct(slot => slot)
   require every j in 0..slots.size {
-    every i in 0..j { index.key_at(slots[i]) <= index.key_at(slots[j]) }
+    every i in 0..j { not (index.key_at(slots[j]) < index.key_at(slots[i])) }
   }
 
   claim every j in 0..slots.size {
