@@ -182,6 +182,35 @@ test "a blank is a character in a map of characters, and a byte in a map of byte
   expect typing(bytes, "caf?") == "cafe" and typing(bytes, "caf??") == "caf\u{E9}"
 }
 
+test "in a map of bytes, an accented letter in a typed choice is refused" {
+  map = catalog(["cafe", "cafè", "café"])
+  expect typing(map, "caf[eé]") fails Mistake { position: 3, .. }
+  expect typing(map, "*[é]*") fails Mistake { position: 1, .. }
+}
+
+test "a letter's bytes can be plain, escaped, built, or in a choice with the caller's marks" {
+  map = catalog(["cafe", "cafè", "café"])
+  expect typing(map, "*é*") == "café" and typing(map, "[a-c]afé") == "café"
+  expect typing(map, "caf[!e]*") == "cafè café" and typing(map, "caf??") == "cafè café"
+  for wanted in [
+    Pattern<u8>.typed(concat([`caf[\`, [195], "]?"]), byte_marks),
+    Pattern<u8>.of_parts([:wildcard, :one_of([:symbol(195)]), :wildcard]),
+    Pattern<u8>.typed("%[é]%", Marks.new('%', '_', '[', ']', '-', '!', '\\')),
+    Pattern<u8>.typed("*[é]*", Marks.new('*', '?', '[', ']', '-', '!', '\\')),
+  ] {
+    expect listed(map.matching(wanted)) == "cafè café"
+  }
+}
+
+test "in a map of characters, a typed choice can hold an accented letter" {
+  var map = FragmentMap<Char, Text>.new()
+  for key in ["cafe", "cafè", "café"] { map.put(key.char_list(), key) }
+  for (text, expected) in [("caf[eé]", "cafe café"), ("*[é]*", "café"), ("caf[!é]*", "cafe cafè")] {
+    found = map.matching(Pattern.typed(text.char_list(), char_marks))
+    expect found.map(entry => copy entry.value).join(" ") == expected
+  }
+}
+
 test "thirty wildcards with blanks don't try every way to split a key" {
   key = "a".repeat(200)
   map = catalog([key])
