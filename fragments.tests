@@ -211,6 +211,24 @@ test "in a map of characters, a typed choice can hold an accented letter" {
   }
 }
 
+// Writes the digits as letters of two, three and four bytes. The first two share a byte.
+fn with_long_letters(word: [u8]) -> Text {
+  word.utf8_lossy().replace("1", "è").replace("2", "é").replace("3", "€").replace("4", "𐐀")
+}
+
+// This leaves out `?` and `!`, since a blank that allows any byte is meant to take part of a
+// letter.
+test "a text that's accepted for bytes finds the same keys as it does for characters" {
+  keys = model.all_words("a1234", 2).map(with_long_letters)
+  for text in model.all_words(`*[]-\a234`, 5).map(with_long_letters) {
+    by_bytes = Pattern<u8>.typed(text, byte_marks) catch _ { continue }
+    by_letters = Pattern<Char>.typed(text.char_list(), char_marks)
+    for key in keys {
+      expect by_bytes.matches(key) == by_letters.matches(key.char_list())
+    }
+  }
+}
+
 test "thirty wildcards with blanks don't try every way to split a key" {
   key = "a".repeat(200)
   map = catalog([key])
