@@ -18,9 +18,12 @@
    piece. A piece is a stretch of plain symbols, which a blank or a wildcard ends.
 8. A blank takes exactly one symbol of the key, one that it allows, and shares it with no other part
    of the pattern.
-9. No typed text stops the program. It's read as a pattern, or refused as one of four mistakes.
+9. No typed text stops the program. It's read as a pattern, or refused as one of five mistakes.
 10. A renamed key keeps its value, and all of its symbols after the beginning.
 11. A rename is never left half done. It renames every key that has the old beginning, or none.
+12. A caller's proof can rely on a search's answer, with no steps, if the symbols are characters,
+    texts, 16-bit or 32-bit numbers, lists of bytes, bytes or whole numbers.
+13. With the ready marks for bytes, a letter of several bytes that's typed in a choice is refused.
 
 ## Other rules
 - A pattern's beginning and ending count as one piece when the rarest is chosen, since the index
@@ -34,6 +37,8 @@
 - In a typed choice, a `-` that doesn't join a range is a symbol like any other, so it can be the end
   of one: `[--9]` and `[+--]` are ranges. A range's end can't start another, so `[a-c-e]` is `a` to
   `c`, `-` and `e`.
+- `byte_marks` doesn't equal the same seven marks from `Marks.new`, since they read a choice
+  differently.
 - Removing a key frees it and its rotations, but keeps its slot for a later key. So a map that was
   once large keeps a little memory for each key that it had then.
 - `parse`, `of_pieces` and `matches` work for symbols that have no order. Patterns can be compared

@@ -92,6 +92,11 @@ Those are `byte_marks`, and `char_marks` are the same for `Char`. For any type o
 | `:empty_choice` | `[]` or `[!]` | The choice's `[` |
 | `:backward_range` | `[9-0]` | The choice's `[` |
 | `:unfinished_escape` | `a\` | The escape |
+| `:non_ascii_in_choice` | `caf[eé]`, with `byte_marks` | The choice's `[` |
+
+**A choice of bytes can't hold a letter of several bytes, such as `é`.** So with `byte_marks`, an unescaped byte of 128 or more in a choice is a mistake, even at an end of a range, and it's met as soon as that byte is read. `[\é]` is refused too, since only the letter's first byte is escaped. Outside a choice such a letter is plain, so `*é*` finds `café`.
+
+Only `byte_marks` has that rule. A choice still lists the letter's bytes one by one, with no warning, if each of them is escaped, if it's built from parts, or if you name the marks yourself, even the same seven. Then `*[é]*` also finds `cafè`. **For such text, use `Char` symbols and `char_marks`,** where `caf[eé]` finds `cafe` and `café`.
 
 ### Built from parts
 ```stet
@@ -142,7 +147,7 @@ A search reads its pattern and counts the pieces once. A run of wildcards costs 
 - No symbol is reserved, so all of this holds whichever symbols a key has.
 
 ### Where the proofs stop
-- **What a typed text means is only tested,** unless every symbol in it is escaped. So is which mistake it has, and that `Marks.new`, `byte_marks` and `char_marks` give each mark the right role.
+- **What a typed text means is only tested,** unless every symbol in it is escaped. So is which mistake it has, that a letter such as `é` in a choice is refused, and that `Marks.new`, `byte_marks` and `char_marks` give each mark the right role.
 - The limit on a search counts the keys that it tries, and not its time. It takes the pattern's pieces as given. That a typed or built pattern keeps each stretch of plain symbols as a piece isn't proved, though it's tested for typed ones.
 - The proofs are for the seven types of map in proved.stet: from `u8`, `Int` or `Text` symbols to `Int` values, from `u8` to an optional or to a record that holds floats, from `Char` to `Text`, and from a record to a value that can't be copied. For your types, your own `stet prove` only tries the claims that your program relies on.
 - If your symbol is a recursive type, such as a tree, the map works but your `stet prove` won't pass, because the prover doesn't know that its `<` is an order. Number such symbols, and use the numbers.
@@ -152,7 +157,7 @@ A search reads its pattern and counts the pieces once. A run of wildcards costs 
 
 ## What's only tested or checked
 - The tests compare the package with a Map that's searched by a plain matcher, for eight types of symbol, with blanks and without. They compare renames with building a second Map, for those types and for every map of keys of up to two `a`s and `b`s.
-- What a typed text means, and which mistake it has and where, are compared with a plain reader, on every short text of marks and on generated ones.
+- What a typed text means, and which mistake it has and where, are compared with a plain reader, on every short text of marks and on generated ones. Every short text with letters of several bytes, and no `?` or `!`, is either refused for bytes or finds what it does for characters.
 - test/costs.py shows that `put`, `remove`, `get`, a narrow search and renaming a small family take at most twice the work in a map that's twenty times as large, and that a rename takes at most 1.2 times the work of finding, removing and putting its keys. It also shows that keys of 20 or 2,000 bytes take at most 48 bytes for each of theirs, as they come and go. Times are only measured.
 - test/pattern_costs.py shows that a longer pattern doesn't multiply the work for each key, and that matching takes linear work on repetitive patterns and keys. For blanks, it shows that work grows no faster than the two lengths multiplied, that a range's width costs nothing, and that reading a text takes linear work.
 - test/floats_are_refused.sh shows that a map whose symbols are or hold floats doesn't compile, and nor does a blank for a float.

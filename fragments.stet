@@ -24,7 +24,8 @@ pub type ChoiceMember<S> = blank.Member<S>
 pub type Marks<S: Equal + Copy + Owned> = typed.Marks<S>
 pub type RepeatedMark = typed.RepeatedMark
 
-// The marks * ? [ ] - ! \ for bytes, and for characters.
+// The marks * ? [ ] - ! \ for bytes, and for characters. Those for bytes refuse a choice that has
+// an unescaped byte of 128 or more, which is only part of a letter.
 pub const byte_marks: Marks<u8> = typed.byte_marks
 pub const char_marks: Marks<Char> = typed.char_marks
 

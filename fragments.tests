@@ -184,8 +184,8 @@ test "a blank is a character in a map of characters, and a byte in a map of byte
 
 test "in a map of bytes, an accented letter in a typed choice is refused" {
   map = catalog(["cafe", "cafè", "café"])
-  expect typing(map, "caf[eé]") fails Mistake { position: 3, .. }
-  expect typing(map, "*[é]*") fails Mistake { position: 1, .. }
+  expect typing(map, "caf[eé]") fails Mistake { kind: :non_ascii_in_choice, position: 3 }
+  expect typing(map, "*[é]*") fails Mistake { kind: :non_ascii_in_choice, position: 1 }
 }
 
 test "a letter's bytes can be plain, escaped, built, or in a choice with the caller's marks" {

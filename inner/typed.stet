@@ -12,8 +12,12 @@ pub type Marks<S: Equal + Copy + Owned> {
   pub readonly range: S,
   pub readonly outside: S,
   pub readonly escape: S,
+  // Symbols from this one up are only parts of letters. Just `byte_marks` has one.
+  least_partial: S? = none,
 }
   claim all_differ([@wildcard, @any_symbol, @open, @close, @range, @outside, @escape])
+
+Marks is Equal
 
 pub data RepeatedMark {}
 
@@ -26,6 +30,7 @@ pub table MistakeKind | words: Str {
   empty_choice        | "an empty choice"
   backward_range      | "a backward range"
   unfinished_escape   | "an escape with nothing after it"
+  non_ascii_in_choice | "a choice with an accented letter or other non-English character"
 }
 
 // The position is that of the choice's opening mark, or of the escape, in symbols from 0.
@@ -62,6 +67,7 @@ pub const byte_marks = Marks<u8> {
   range: '-',
   outside: '!',
   escape: '\\',
+  least_partial: 128,
 }
 
 pub const char_marks = Marks<Char> {
@@ -131,7 +137,7 @@ fn choice_at<S: Key + Ordered + Copy + Owned>(
   while at < text.size and text[at] != marks.close {
     decreases text.size - at
 
-    (member, end) = member_at(text, at, marks)
+    (member, end) = member_at(text, at, position, marks)
     if member is :range(low, high) and high < low {
       fail Mistake { kind: :backward_range, position }
     }
@@ -145,14 +151,35 @@ fn choice_at<S: Key + Ordered + Copy + Owned>(
   (:blank(Blank.new(members, is_outside)), at + 1)
 }
 
-fn member_at<S: Equal + Copy + Owned>(text: [S], at: Size, marks: Marks<S>) -> (Member<S>, Size) {
+fn member_at<S: Ordered + Copy + Owned>(
+  text: [S],
+  at: Size,
+  choice_position: Size,
+  marks: Marks<S>,
+) -> (Member<S>, Size) {
   require at < text.size
 
-  (low, next) = symbol_at(text, at, marks)
+  (low, next) = listed_symbol_at(text, at, choice_position, marks)
   is_range = next + 1 < text.size and text[next] == marks.range and text[next + 1] != marks.close
   if not is_range { return (:symbol(low), next) }
-  (high, end) = symbol_at(text, next + 1, marks)
+  (high, end) = listed_symbol_at(text, next + 1, choice_position, marks)
   (:range(low, high), end)
+}
+
+// A choice would list each byte of a letter such as é, and so miss that letter and find others.
+fn listed_symbol_at<S: Ordered + Copy + Owned>(
+  text: [S],
+  at: Size,
+  choice_position: Size,
+  marks: Marks<S>,
+) -> (S, Size) {
+  require at < text.size
+
+  if marks.least_partial is some(least) and text[at] >= least {
+    fail Mistake { kind: :non_ascii_in_choice, position: choice_position }
+  }
+
+  symbol_at(text, at, marks)
 }
 
 fn symbol_at<S: Equal + Copy + Owned>(text: [S], at: Size, marks: Marks<S>) -> (S, Size) {

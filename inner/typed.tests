@@ -41,10 +41,51 @@ test mistake_in {
   `[9-0\`      => "a backward range at 0"
   `\\\`        => "an escape with nothing after it at 2"
   `é[`         => "an unclosed choice at 2"
+  `[9-0é]`     => "a backward range at 0"
+  `[][é]`      => "an empty choice at 0"
   `]-!`        => "none"
 }
 
 expect tokens("é[".char_list(), char_marks) fails Mistake { kind: :unclosed_choice, position: 1 }
+
+expect mistake_in("caf[eé]")
+  == "a choice with an accented letter or other non-English character at 3"
+
+test "a choice of bytes is refused as soon as part of a letter is read in it" {
+  (text, position) = each(
+    (`caf[eé]`, 3),
+    (`caf[!é]*`, 3),
+    (`caf[é`, 3),
+    (`*[é]*`, 1),
+    (`é[é]`, 2),
+    (`[a-é]`, 0),
+    (`[é-a]`, 0),
+    (`[é9-0]`, 0),
+    (`[é-\`, 0),
+    ("[\u{420}]*", 0),
+    (`[\é]`, 0),
+  )
+  expect mistake_in(text) == "{Mistake { kind: :non_ascii_in_choice, position }}"
+}
+
+test "a choice can hold any escaped byte, and an unescaped one below 128" {
+  byte = u8(each(127, 128, 255))
+  expect token.matches(tokens(['[', '\\', byte, ']'], byte_marks), [byte])
+  if byte == 127 {
+    expect token.matches(tokens(['[', byte, ']'], byte_marks), [byte])
+  } else {
+    expect tokens(['[', byte, ']'], byte_marks) fails Mistake {
+      kind: :non_ascii_in_choice,
+      position: 0,
+    }
+  }
+}
+
+// The range is backward too, but that isn't known until its end has been read.
+expect tokens(['[', '\\', 255, '-', 128, ']'], byte_marks) fails Mistake {
+  kind: :non_ascii_in_choice,
+  position: 0,
+}
 
 test "marks are refused if any two are the same" {
   var marks = [0, 1, 2, 3, 4, 5, 6]
@@ -63,6 +104,8 @@ test "marks are refused if any two are the same" {
 data Keystroke { symbol: u8, is_escaped: Bool, position: Size }
 
 fn Keystroke.is_mark(self, mark: u8) -> Bool { @symbol == mark and not @is_escaped }
+
+fn Keystroke.is_partial(self) -> Bool { @symbol >= 128 and not @is_escaped }
 
 // Reads the text in passes, as the ticket words it: first the escapes, and then each whole choice.
 fn plainly_read(text: [u8]) -> List<Part<u8>> {
@@ -100,7 +143,9 @@ fn plain_choice(inside: [Keystroke], position: Size, is_closed: Bool) -> Part<u8
   var rest = inside[Int(is_outside)..], members = List<Member<u8>>()
   if is_closed and rest.is_empty() { fail Mistake { kind: :empty_choice, position } }
   while not rest.is_empty() {
+    if rest[0].is_partial() { fail Mistake { kind: :non_ascii_in_choice, position } }
     if rest is [low, dash, high, ..] and dash.is_mark('-') {
+      if high.is_partial() { fail Mistake { kind: :non_ascii_in_choice, position } }
       if low.symbol > high.symbol { fail Mistake { kind: :backward_range, position } }
       members.push(:range(low.symbol, high.symbol))
       rest = rest[3..]
@@ -128,12 +173,15 @@ fn expect_plain_reading(text: [u8]) {
 
 test "every short text is read as the plain reader does, in a choice or not" {
   beginning = each("", "[")
-  for word in model.all_words(`*?[]-!\a`, 5) { expect_plain_reading(concat([beginning, word])) }
+  for word in model.all_words(concat([`*?[]-!\a`, [128]]), 5) {
+    expect_plain_reading(concat([beginning, word]))
+  }
 }
 
 test "longer texts are read as the plain reader does" (picks: List<u8>) {
   expect_plain_reading(picks)
   expect_plain_reading(picks.map(pick => `*?[]-!\0az`.bytes[Int(pick) % 10]))
+  expect_plain_reading(picks.map(pick => `*?[]-!\0azé`.bytes[Int(pick) % 12]))
 }
 
 test "characters have the same seven marks as bytes" {
