@@ -252,6 +252,30 @@ fn built(map: FragmentMap<Int, Int>, parts: [PatternPart<Int>]) -> List<List<Int
   map.matching(Pattern.of_parts(parts)).map(entry => entry.key.list())
 }
 
+test "a long typed choice finds just the matching keys, among 100,000" {
+  set_time_limit(120s)
+  var map = FragmentMap<u8, Int>.new()
+  for n in 0..100_000 { map.put("BLT-M8-{n.zero_pad(5)}-SS", n) }
+
+  many = "z".repeat(10_000)
+  expect typing(map, "*4173[!{many}7-93-51-4]-SS") == "BLT-M8-41730-SS BLT-M8-41736-SS"
+  expect typing(map, "*4173[{many}7-93-51-4]-SS")
+    == [1, 2, 3, 4, 5, 7, 8, 9].map(digit => "BLT-M8-4173{digit}-SS").join(" ")
+  expect typing(map, "M[{many}9-0]") fails Mistake { kind: :backward_range, position: 1 }
+  expect typing(map, "*[{many}]*") == ""
+}
+
+test "a long built choice finds just the matching keys, among 100,000" {
+  set_time_limit(120s)
+  keys = List.filled_by(100_000, n => [n, n + 100_000, n + 200_000].list())
+  var map = FragmentMap<Int, Int>.new()
+  for key in keys { map.put(key, 0) }
+
+  tens = List.filled_by(10_000, n => ChoiceMember<Int>.symbol(99_990 - 10 * n))
+  expect built(map, [:wildcard, :one_of(tens), :wildcard]) == keys.filter(key => key[0] % 10 == 0)
+  expect built(map, [:outside(tens), :wildcard]) == keys.filter(key => key[0] % 10 != 0)
+}
+
 fn stocked(entries: [(Str, Int)]) -> FragmentMap<u8, Int> {
   var map = FragmentMap<u8, Int>.new()
   for (key, value) in entries { map.put(key, value) }

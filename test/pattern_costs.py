@@ -134,6 +134,19 @@ def check_a_wide_range():
         sys.exit(f"a narrow range takes {narrow} units of work, and a wide one {wide}")
 
 
+def check_a_long_choice_among_many_codes():
+    (_, filling), (_, short), (found, long) = run(
+        "var map = FragmentMap<u8, Int>.new(); "
+        'for n in 0..100_000 { map.put("BLT-M8-{n.zero_pad(5)}-SS", n) }; '
+        'text = each("".repeat(1), "*[z]*".repeat(1), "*[" + "z".repeat(10_000) + "]*"); '
+        f"map.matching({TYPED.format('text')}).size"
+    )
+    short, long = short - filling, long - filling
+    print(f"a choice of one z takes {short} units of work, and one of 10,000 takes {long}")
+    if found != "0" or not 0 < long <= 2 * short:
+        sys.exit("a long choice costs too much more than a short one")
+
+
 def check_reading_is_linear():
     shapes = [("", unit, "") for unit in ("a", "?", "*", "[a-z]", "\\[")]
     shapes += [("[", unit, "]") for unit in ("a", "[", "-", "a-z", "\\]")]
@@ -154,4 +167,5 @@ check_repetitive_patterns_on_repetitive_keys()
 check_a_run_of_wildcards_beside_a_blank()
 check_blanks_cost_at_most_the_lengths_multiplied()
 check_a_wide_range()
+check_a_long_choice_among_many_codes()
 check_reading_is_linear()
