@@ -147,6 +147,44 @@ def check_a_long_choice_among_many_codes():
         sys.exit("a long choice costs too much more than a short one")
 
 
+def check_a_choice_is_paid_for_once():
+    """Squaring a choice's length doubles its logarithm, so it at most doubles what a key costs."""
+    shapes = [
+        ":symbol(7)",
+        ":symbol(2 * n)",
+        ":symbol(20_000 - 2 * n)",
+        ":symbol(n * 7919 % 20_011)",
+        ":symbol(n % 2 * 9)",
+        ":range(4 * n, 4 * n + 1)",
+        ":range(-n - 2, -n)",
+        ":range(-20_000 - n, -20_000 + n)",
+        ":range(2 * n + 1, 2 * n)",
+    ]
+    for shape in shapes:
+        # The last blank allows nothing, so the choice is tried on every symbol of every key.
+        cases = run(
+            "(is_outside, length, size, repeats) = "
+            "(each(false, true), each(100, 10_000), each(100, 300), each(0, 1)); "
+            "var map = FragmentMap<Int, Int>.new(); "
+            "for n in 0..size { map.put([n, 50 * n, 100_000 + n], n) }; "
+            f"members = List<ChoiceMember<Int>>.filled_by(length, n => {shape}); "
+            "choice: PatternPart<Int> = "
+            "if is_outside { :outside(members) } else { :one_of(members) }; "
+            "wanted = Pattern<Int>.of_parts([:wildcard, choice, :one_of([])]); "
+            "var found = 0; for _ in 0..repeats { found += map.matching(wanted).size }; found"
+        )
+        searching = differences([work for _, work in cases])
+        for_more_keys = differences(searching)
+        for short, long in zip(for_more_keys[::2], for_more_keys[1::2]):
+            if not 0 < long <= 2 * short:
+                sys.exit(f"200 more keys take {short} units with 100 of {shape}, {long} with 10,000")
+
+
+def differences(numbers):
+    """Takes the numbers in pairs, and returns what the second of each adds to the first."""
+    return [second - first for first, second in zip(numbers[::2], numbers[1::2])]
+
+
 def check_reading_is_linear():
     shapes = [("", unit, "") for unit in ("a", "?", "*", "[a-z]", "\\[")]
     shapes += [("[", unit, "]") for unit in ("a", "[", "-", "a-z", "\\]")]
@@ -168,4 +206,5 @@ check_a_run_of_wildcards_beside_a_blank()
 check_blanks_cost_at_most_the_lengths_multiplied()
 check_a_wide_range()
 check_a_long_choice_among_many_codes()
+check_a_choice_is_paid_for_once()
 check_reading_is_linear()
