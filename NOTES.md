@@ -24,6 +24,7 @@
 12. A caller's proof can rely on a search's answer, with no steps, if the symbols are characters,
     texts, 16-bit or 32-bit numbers, lists of bytes, bytes or whole numbers.
 13. With the ready marks for bytes, a letter of several bytes that's typed in a choice is refused.
+14. However long a choice is, a search lists exactly the matching keys.
 
 ## Other rules
 - A pattern's beginning and ending count as one piece when the rarest is chosen, since the index
@@ -42,4 +43,5 @@
 - Removing a key frees it and its rotations, but keeps its slot for a later key. So a map that was
   once large keeps a little memory for each key that it had then.
 - `parse`, `of_pieces` and `matches` work for symbols that have no order. Patterns can be compared
-  with `==`, but can't be the keys of a Map or a Set.
+  with `==`, but can't be the keys of a Map or a Set. Two choices that list the same symbols in
+  different ways may or may not be equal.

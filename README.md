@@ -125,12 +125,12 @@ These are from bench/main.stet, with a million part codes of about 14 bytes, whi
 
 Adding or removing a key takes one search of the tree for each symbol, and a comparison reads as far as two rotations agree. So a long stretch that repeats, within a key or between two keys, takes quadratic time. Adding and removing a key of a million random bytes takes 1.4 s, but one of 100,000 equal bytes takes 7 s. Adding a key of 400,000 random bytes takes 0.2 s, and then one that differs only in its last byte takes 6 s. **If keys come from strangers, limit their length.**
 
-A search reads its pattern and counts the pieces once. A run of wildcards costs about what one does, and trying a pattern on a key takes time in proportion to the key's length. With blanks, that can be the key's length times the pattern's: `*`, 10,000 `?`s and `[!a]*` take 7 s on 400,000 `a`s. A wide range costs what a narrow one does.
+A search reads its pattern and counts the pieces once. A run of wildcards costs about what one does, and trying a pattern on a key takes time in proportion to the key's length. With blanks, that can be the key's length times the pattern's: `*`, 10,000 `?`s and `[!a]*` take 7 s on 400,000 `a`s. A wide range costs what a narrow one does. A long choice is sorted once, when the pattern is made, and then trying a symbol takes time in the logarithm of its length. **If strangers type the patterns, limit the length of their text.**
 
 ## What's proved
 - Each search returns exactly the matching keys, each once, in ascending order and with its value.
 - The pieces of a pattern never share a symbol.
-- A pattern that's built from parts matches just the keys that are made of those parts, in order. A blank takes exactly one symbol, which it allows.
+- A pattern that's built from parts matches just the keys that are made of those parts, in order. A blank takes exactly one symbol, which it allows, however long its choice is.
 - Any key, typed with each symbol escaped, finds just itself, whatever the marks are.
 - `Marks.new` fails just when two of the marks are the same.
 - `put` and `remove` return the old value, change only that key, and keep the size right.
@@ -159,7 +159,7 @@ A search reads its pattern and counts the pieces once. A run of wildcards costs 
 - The tests compare the package with a Map that's searched by a plain matcher, for eight types of symbol, with blanks and without. They compare renames with building a second Map, for those types and for every map of keys of up to two `a`s and `b`s.
 - What a typed text means, and which mistake it has and where, are compared with a plain reader, on every short text of marks and on generated ones. Every short text with letters of several bytes, and no `?` or `!`, is either refused for bytes or finds what it does for characters.
 - test/costs.py shows that `put`, `remove`, `get`, a narrow search and renaming a small family take at most twice the work in a map that's twenty times as large, and that a rename takes at most 1.2 times the work of finding, removing and putting its keys. It also shows that keys of 20 or 2,000 bytes take at most 48 bytes for each of theirs, as they come and go. Times are only measured.
-- test/pattern_costs.py shows that a longer pattern doesn't multiply the work for each key, and that matching takes linear work on repetitive patterns and keys. For blanks, it shows that work grows no faster than the two lengths multiplied, that a range's width costs nothing, and that reading a text takes linear work.
+- test/pattern_costs.py shows that a longer pattern doesn't multiply the work for each key, and that matching takes linear work on repetitive patterns and keys. For blanks, it shows that work grows no faster than the two lengths multiplied, that a range's width costs nothing, that what a key costs grows no faster than the logarithm of a choice's length, and that reading a repetitive text takes about linear work.
 - test/floats_are_refused.sh shows that a map whose symbols are or hold floats doesn't compile, and nor does a blank for a float.
 - slow/importers_can_prove.sh shows that a project that imports the package, and has no claims of its own, passes `stet prove`, for nine types of symbol, whether it uses blanks, renames keys or does neither.
 - slow/importers_can_claim.sh shows that an importer's own claims about each kind of search are proved with no steps, for `Char`, `Text`, `u16`, `i16`, `u32`, `i32`, `List<u8>`, `u8` and `Int` symbols. The scripts in slow/ take over a minute, so `stet test --scripts` doesn't run them. Run them from this folder when you change or prune a proof.

@@ -39,7 +39,7 @@ pub fn places_of<S: Ordered + Copy + Owned>(part: Part<S>, alphabet: [S]) -> Lis
   }
 }
 
-fn is_listed<S: Ordered>(members: [Member<S>], symbol: S) -> Bool {
+pub fn is_listed<S: Ordered>(members: [Member<S>], symbol: S) -> Bool {
   members.any(member => match member {
     :symbol(listed) => listed == symbol
     :range(low, high) => not (symbol < low or high < symbol)

@@ -10,7 +10,7 @@ import sys
 
 
 def run(line):
-    """Returns the result and the work of the line, for each of the choices in its one `each`."""
+    """Returns the result and the work of the line, for each combination of its `each`es, in order."""
     command = ["stet", "eval", "fragments.stet", "--cost", "--json", "--for", "5m", line]
     report = subprocess.run(command, stdout=subprocess.PIPE, check=True).stdout
     [ran] = json.loads(report)["lines"]
@@ -180,6 +180,19 @@ def check_a_choice_is_paid_for_once():
                 sys.exit(f"200 more keys take {short} units with 100 of {shape}, {long} with 10,000")
 
 
+def check_a_choice_is_made_quickly():
+    """Its members are sorted, which takes a little more than linear work, in whatever order."""
+    cases = run(
+        "(step, length) = (each(0, 1, -1, 7919), each(10_000, 40_000)); "
+        "Pattern<Int>.of_parts([:one_of("
+        "List<ChoiceMember<Int>>.filled_by(length, n => :symbol(n * step % 100_003))"
+        ")]).matches([])"
+    )
+    for (_, less), (_, more) in zip(cases[::2], cases[1::2]):
+        if not 0 < more <= 5 * less:
+            sys.exit(f"making a choice takes {less} units, and {more} at four times the length")
+
+
 def differences(numbers):
     """Takes the numbers in pairs, and returns what the second of each adds to the first."""
     return [second - first for first, second in zip(numbers[::2], numbers[1::2])]
@@ -207,4 +220,5 @@ check_blanks_cost_at_most_the_lengths_multiplied()
 check_a_wide_range()
 check_a_long_choice_among_many_codes()
 check_a_choice_is_paid_for_once()
+check_a_choice_is_made_quickly()
 check_reading_is_linear()
