@@ -40,8 +40,9 @@
   `c`, `-` and `e`.
 - `byte_marks` doesn't equal the same seven marks from `Marks.new`, since they read a choice
   differently.
-- Removing a key frees it and its rotations, but keeps its slot for a later key. So a map that was
-  once large keeps a little memory for each key that it had then.
+- Removing a key frees it and its rotations, but keeps its slot for a later key. A slot has the
+  whole fixed size of a value, such as all 4,096 bytes of a `[u8; 4096]`, so an emptied map can take
+  as much memory as a full one. Put a large value in a Box or a List, whose memory leaves with it.
 - `parse`, `of_pieces` and `matches` work for symbols that have no order. Patterns can be compared
   with `==`, but can't be the keys of a Map or a Set. Two choices that list the same symbols in
   different ways may or may not be equal.

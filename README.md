@@ -127,6 +127,11 @@ Adding or removing a key takes one search of the tree for each symbol, and a com
 
 A search reads its pattern and counts the pieces once. A run of wildcards costs about what one does, and trying a pattern on a key takes time in proportion to the key's length. With blanks, that can be the key's length times the pattern's: `*`, 10,000 `?`s and `[!a]*` take 7 s on 400,000 `a`s. A wide range costs what a narrow one does. A long choice is sorted once, when the pattern is made, and then trying a symbol takes time in the logarithm of its length. **If strangers type the patterns, limit the length of their text.**
 
+## Memory
+**A removed key keeps its slot, which has room for a whole value.** The key and its rotations are freed, and the memory that a value owns, as a Box, a List or a Text does, leaves with the value. But the slot keeps the value's fixed size, and a few dozen bytes more. Later keys reuse it, and it's only freed when the map is dropped.
+
+**So put a large array or record in a Box,** as in `FragmentMap<u8, Box<[u8; 4096]>>` and `map.put(key, Box.of(value))`. A program that put 100,000 values of `[u8; 4096]` took 441 MB, and just as much once it had removed them all. With boxed values, it fell to 48 MB.
+
 ## What's proved
 - Each search returns exactly the matching keys, each once, in ascending order and with its value.
 - The pieces of a pattern never share a symbol.
