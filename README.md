@@ -123,7 +123,9 @@ These are from bench/main.stet, with a million part codes of about 14 bytes, whi
 | A search with blanks and a rare piece | 50 µs |
 | A search with blanks whose only piece, `-`, is in every key | 120 to 270 ms, which is twice a scan |
 
-Adding or removing a key takes one search of the tree for each symbol, and a comparison reads as far as two rotations agree. So a long stretch that repeats, within a key or between two keys, takes quadratic time. Adding and removing a key of a million random bytes takes 1.4 s, but one of 100,000 equal bytes takes 7 s. Adding a key of 400,000 random bytes takes 0.2 s, and then one that differs only in its last byte takes 6 s. **If keys come from strangers, limit their length.**
+Adding or removing a key takes one search of the tree for each symbol, and a comparison reads as far as two rotations agree. So a long stretch that repeats, within a key or between two keys, takes quadratic time. Adding and removing a key of a million random bytes takes 1.4 s, but one of 100,000 equal bytes takes 7 s. Adding a key of 400,000 random bytes takes 0.2 s, and then one that differs only in its last byte takes 6 s.
+
+Those figures are for bytes, and characters are slower. In one run, putting a key of 100,000 equal characters took 38 s, against 9 s for bytes. A rename pays again for each key that it renames, so giving ten short keys a new beginning of 100,000 `a`s took 72 s, even in bytes. **If keys, or a rename's new beginning, come from strangers, limit their length.**
 
 A search reads its pattern and counts the pieces once. A run of wildcards costs about what one does, and trying a pattern on a key takes time in proportion to the key's length. With blanks, that can be the key's length times the pattern's: `*`, 10,000 `?`s and `[!a]*` take 7 s on 400,000 `a`s. A wide range costs what a narrow one does. A long choice is sorted once, when the pattern is made, and then trying a symbol takes time in the logarithm of its length. **If strangers type the patterns, limit the length of their text.**
 
