@@ -235,6 +235,7 @@ fn FragmentMap.remove_family(edit self, beginning: [S], rests: [List<S>]) -> Lis
 
   var values = List<V>()
   for at, rest in rests {
+    // Each rest takes one key out, and keeps its value.
     invariant values.size == at and @size() == (old self).size() - at
 
     // Each value is at its rest's position, which is how it finds its key again.

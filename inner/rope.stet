@@ -81,8 +81,10 @@ fn partition_leaf<T: Plain + Equal>(items: [T], passes: fn(T) -> Bool) -> Size {
 
   var low: Size = 0, high: Size = items.size
   while low < high {
-    // An item that passes comes just before `low`, and one that doesn't is at `high`.
+    // An item that passes comes just before `low`.
     invariant low == 0 or passes(items[low - 1])
+
+    // One that doesn't is at `high`.
     invariant high == items.size or not passes(items[high])
 
     middle = (low + high) / 2

@@ -116,6 +116,7 @@ fn token_at<S: Key + Ordered + Copy + Owned>(
   marks: Marks<S>,
 ) -> (Token<S>, Size) {
   require at < text.size
+  claim if succeeds { at < result.1 <= text.size }
 
   if text[at] == marks.wildcard { return (:wildcard, at + 1) }
   if text[at] == marks.any_symbol { return (:blank(Blank.any_symbol()), at + 1) }
@@ -130,6 +131,7 @@ fn choice_at<S: Key + Ordered + Copy + Owned>(
   marks: Marks<S>,
 ) -> (Token<S>, Size) {
   require position < text.size
+  claim if succeeds { position < result.1 <= text.size }
 
   var at = position + 1, members = List<Member<S>>()
   is_outside = at < text.size and text[at] == marks.outside
@@ -158,6 +160,7 @@ fn member_at<S: Ordered + Copy + Owned>(
   marks: Marks<S>,
 ) -> (Member<S>, Size) {
   require at < text.size
+  claim if succeeds { at < result.1 <= text.size }
 
   (low, next) = listed_symbol_at(text, at, choice_position, marks)
   is_range = next + 1 < text.size and text[next] == marks.range and text[next + 1] != marks.close
@@ -174,6 +177,7 @@ fn listed_symbol_at<S: Ordered + Copy + Owned>(
   marks: Marks<S>,
 ) -> (S, Size) {
   require at < text.size
+  claim if succeeds { at < result.1 <= text.size }
 
   if marks.least_partial is some(least) and text[at] >= least {
     fail Mistake { kind: :non_ascii_in_choice, position: choice_position }
@@ -184,6 +188,7 @@ fn listed_symbol_at<S: Ordered + Copy + Owned>(
 
 fn symbol_at<S: Equal + Copy + Owned>(text: [S], at: Size, marks: Marks<S>) -> (S, Size) {
   require at < text.size
+  claim if succeeds { at < result.1 <= text.size }
 
   if text[at] != marks.escape { return (text[at], at + 1) }
   if at + 1 == text.size { fail Mistake { kind: :unfinished_escape, position: at } }
