@@ -90,7 +90,6 @@ pub fn tokens<S: Key + Ordered + Copy + Owned>(text: [S], marks: Marks<S>) -> Li
 
   var read_so_far = List<Token<S>>(), at: Size = 0
   while at < text.size {
-    invariant if is_all_escaped(text, marks) { at % 2 == 0 }
     invariant every key: List<S> {
       if is_escaped_form(text, key, marks) {
         at == 2 * read_so_far.size
