@@ -161,9 +161,7 @@ pub fn FragmentMap.starting_with(self, beginning: [S]) -> List<Entry<S, V>> {
   claim @is_answer(result, key => pattern.occurs_at(key, beginning, 0))
   claim @checks_few_keys([beginning, []])
 
-  wanted = Pattern.of_pieces([beginning, []])
-  proof pattern.two_pieces_are_the_ends(wanted.pieces)
-  @matching(wanted)
+  @matching(Pattern.of_pieces([beginning, []]))
 }
 
 // Returns the entries whose keys end with `ending`.
@@ -172,9 +170,7 @@ pub fn FragmentMap.ending_with(self, ending: [S]) -> List<Entry<S, V>> {
   claim @is_answer(result, key => pattern.occurs_at(key, ending, key.size - ending.size))
   claim @checks_few_keys([[], ending])
 
-  wanted = Pattern.of_pieces([[], ending])
-  proof pattern.two_pieces_are_the_ends(wanted.pieces)
-  @matching(wanted)
+  @matching(Pattern.of_pieces([[], ending]))
 }
 
 // Returns the entries whose keys have `fragment` anywhere in them, including at either end.

@@ -198,6 +198,15 @@ spec fn stretches<S: Equal + Copy + Owned>(begun: [S], tokens: [Token<S>]) -> [L
 
 // Whether the symbols are the pieces in order, with any run between each two.
 pub spec fn fits<S: Exact + Equal>(pieces: [List<S>], symbols: [S]) -> Bool {
+  // This saves a caller's proof from guessing where the ending starts.
+  claim if pieces.size == 2 {
+    start = symbols.size - pieces[1].size
+    result
+      == (occurs_at(symbols, pieces[0], 0)
+        and occurs_at(symbols, pieces[1], start)
+        and pieces[0].size <= start)
+  }
+
   if pieces.size <= 1 { return pieces.size == 1 and symbols == pieces[0] }
   occurs_at(symbols, pieces[0], 0)
     and any start in pieces[0].size..=symbols.size { fits(pieces[1..], symbols[start..]) }

@@ -81,17 +81,6 @@ proof fn occurs_in_the_whole<S: Exact + Equal>(symbols: [S], skipped: Int, piece
   claim occurs_in(symbols, piece)
 }
 
-pub proof fn two_pieces_are_the_ends<S: Equal>(pieces: [List<S>]) {
-  require pieces.size == 2
-  claim every symbols: List<S> {
-    start = symbols.size - pieces[1].size
-    fits(pieces, symbols)
-      == (occurs_at(symbols, pieces[0], 0)
-        and occurs_at(symbols, pieces[1], start)
-        and pieces[0].size <= start)
-  }
-}
-
 pub proof fn lone_middle_is_anywhere<S: Equal>(pieces: [List<S>]) {
   require pieces.size == 3, pieces[0].size == 0, pieces[2].size == 0
   claim every symbols: List<S> { fits(pieces, symbols) == occurs_in(symbols, pieces[1]) }
