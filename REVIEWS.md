@@ -1,4 +1,5 @@
 # Reviews
+What the two reviews of 2027-01-08 found has since been fixed, or settled as README.md describes.
 
 ## 2027-01-08, at 90001c8
 I found one bug, which stops an importer's proof. I saw no wrong answer, lost value or panic.
