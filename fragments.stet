@@ -180,6 +180,8 @@ pub fn FragmentMap.containing(self, fragment: [S]) -> List<Entry<S, V>> {
   claim @checks_few_keys([[], fragment, []])
 
   wanted = Pattern.of_pieces([[], fragment, []])
+
+  // With this step, an importer's prover needn't work out what the three pieces mean.
   proof pattern.lone_middle_is_anywhere(wanted.pieces)
   @matching(wanted)
 }
