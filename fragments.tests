@@ -662,3 +662,94 @@ test "a long key of one repeated symbol is found once, and removed whole" {
   expect map.remove(long) == 0
   expect listed(map.containing("")) == "b"
 }
+
+test "one pattern serves a map and its copy, which are renamed apart" {
+  var map = stocked([("BLT-M6", 1), ("BLT-M8", 2), ("NUT-M8", 3)])
+  wanted = Pattern<u8>.typed("B*-M[68]", byte_marks)
+  var other = copy map
+  expect other.rename("BLT-", "PIN-") == 2
+  expect map.rename("NUT-", "BNUT-") == 1
+  found = map.matching(wanted)
+  expect listed(found) == "BLT-M6 BLT-M8 BNUT-M8" and found.map(entry => entry.value) == [1, 2, 3]
+  expect other.matching(wanted).is_empty()
+  expect contents(other) == "NUT-M8=3 PIN-M6=1 PIN-M8=2"
+}
+
+test "a refused rename says why in words" {
+  var map = catalog(["A1", "B1"])
+  _ = map.rename("A", "B") catch taken {
+    expect taken.key == "B1".bytes
+    expect "{taken}" == "the rename would replace a key that's already in the map"
+    return
+  }
+
+  panic("the rename wasn't refused")
+}
+
+test "a repeated mark is refused in words" {
+  _ = Marks<u8>.new('*', '?', '[', ']', '-', '!', '*') catch repeated {
+    expect "{repeated}" == "the seven marks must all differ"
+    return
+  }
+
+  panic("the marks weren't refused")
+}
+
+test "a long choice of accented letters finds its keys, and a rename can add an accent" {
+  var map = FragmentMap<Char, Text>.new()
+  for key in ["cafe", "café", "crème", "naïf", "piña", "thé"] { map.put(key.char_list(), key) }
+  for (text, expected) in [
+    ("*[üûùöôïîëêèéäâà]*", "café crème naïf thé"),
+    ("*[!üûùöôïîëêèéäâàa-z]*", "piña"),
+  ] {
+    found = map.matching(Pattern.typed(text.char_list(), char_marks))
+    expect found.map(entry => copy entry.value).join(" ") == expected
+  }
+
+  expect map.rename(['c'], ['ç']) == 3
+  expect map.entries().map(entry => entry.key.list())
+    == ["naïf", "piña", "thé", "çafe", "çafé", "çrème"].map(key => key.char_list())
+}
+
+test "a long piece before a blank is found after a false start" {
+  run = "a".repeat(20)
+  map = stocked([
+    ("{run}b7", 1),
+    ("{run}aab7x", 2),
+    ("{run}bx", 3),
+    ("{run[1..]}b7", 4),
+    ("{run}bx{run}b9", 5),
+  ])
+  found = map.matching(Pattern.typed("*{run}b[0-9]*", byte_marks))
+  expect found.map(entry => entry.value) == [2, 1, 5]
+}
+
+test "patterns with no plain symbol find their keys, and nothing in an emptied map" {
+  keys = ["", "7", "x", "x7"]
+  var map = catalog(keys)
+  expect typing(map, "**?**") == "7 x x7" and typing(map, "*[0-9]**") == "7 x7"
+  expect typing(map, "***") == " 7 x x7"
+  for key in keys { map.remove(key) }
+  for text in ["**?**", "*[0-9]**", "***"] {
+    expect map.matching(Pattern.typed(text, byte_marks)).is_empty()
+  }
+
+  expect map.rename("", "A") == 0
+}
+
+test "a built pattern's pieces are its stretches of plain symbols" {
+  wanted = Pattern<u8>.of_parts([
+    :plain("NUT".bytes),
+    :plain("-M".bytes),
+    :one_of([:symbol('8')]),
+    :plain("-".bytes),
+    :wildcard,
+    :wildcard,
+    :plain("-A".bytes),
+    :any_symbol,
+  ])
+  expect wanted.pieces.map(piece => piece.utf8_lossy()) == ["NUT-M", "-", "", "-A", ""]
+
+  map = catalog(["NUT-M8-40-A2", "NUT-M8--A4", "NUT-M8-A4", "NUT-M6-40-A2"])
+  expect listed(map.matching(wanted)) == "NUT-M8--A4 NUT-M8-40-A2"
+}

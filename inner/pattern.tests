@@ -55,6 +55,16 @@ test "plain parts join up, and without a blank they make the pattern that `parse
   expect built == Pattern<u8>.parse("a?b*", '*')
 }
 
+fn typed_bytes(text: Str) -> Pattern<u8> { Pattern.typed(text, typed.byte_marks) }
+
+test "patterns with the same parts are equal, however they were made" {
+  expect typed_bytes("a*b") == Pattern<u8>.parse("a*b", '*')
+  expect typed_bytes("a*b") == Pattern<u8>.of_pieces(["a", "b"])
+  expect typed_bytes("a?b") == Pattern<u8>.of_parts([:plain(['a']), :any_symbol, :plain(['b'])])
+  expect typed_bytes("a*b") != typed_bytes("a**b") and typed_bytes("a*b") != typed_bytes("a?b")
+  expect typed_bytes("[a]") != typed_bytes("a")
+}
+
 type Signal = stop | go | caution
 
 test "a pattern without blanks works for symbols that have no order" {

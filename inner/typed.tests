@@ -188,3 +188,5 @@ test "characters have the same seven marks as bytes" {
   [a, b, c, d, e, f, g] = `*?[]-!\`.char_list() else panic("there are seven")
   expect char_marks == Marks.new(a, b, c, d, e, f, g)
 }
+
+expect byte_marks != Marks<u8>.new('*', '?', '[', ']', '-', '!', '\\')
