@@ -6,9 +6,9 @@ part proofs/fragments
 
 import ./inner/blank
 import ./inner/index { Index, Slot }
+import ./inner/parts
 import ./inner/pattern
 import ./inner/search
-import ./inner/token
 import ./inner/typed
 
 // Plain symbols, wildcards and blanks. Make one with `Pattern.typed` or `Pattern.of_parts`, or if
@@ -16,7 +16,7 @@ import ./inner/typed
 pub type Pattern<S: Equal + Copy + Owned> = pattern.Pattern<S>
 
 // What `Pattern.of_parts` takes, and what a choice among those parts lists.
-pub type PatternPart<S> = token.Part<S>
+pub type PatternPart<S> = parts.Part<S>
 pub type ChoiceMember<S> = blank.Member<S>
 
 // The seven symbols that `Pattern.typed` gives a meaning to. `Marks.new` names your own, and fails

@@ -7,9 +7,9 @@ must not panic
 must terminate
 
 import ./fragments { Entry, FragmentMap, Marks, Pattern, PatternPart }
+import ./inner/parts { parts_fit }
 import ./inner/pattern
 import ./inner/rotation { Prefix, Rotation }
-import ./inner/token
 import ./inner/typed
 
 // `get` returns a place, so it can't have claims of its own.
@@ -143,13 +143,13 @@ spec fn has_room_for(parts: [PatternPart<u8>], key: [u8]) -> Bool {
 }
 
 proof fn match_has_room(parts: [PatternPart<u8>], key: [u8]) {
-  require token.parts_fit(parts, key)
+  require parts_fit(parts, key)
   claim has_room_for(parts, key)
 
   last = parts.size - 1
   if last >= 0 {
     prove every cut in 0..=key.size {
-      if token.parts_fit(parts[..last], key[..cut]) { has_room_for(parts[..last], key[..cut]) }
+      if parts_fit(parts[..last], key[..cut]) { has_room_for(parts[..last], key[..cut]) }
     } by {
       match_has_room(parts[..last], key[..cut])
     }

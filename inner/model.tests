@@ -1,7 +1,7 @@
 // Slow, plain versions of the spec's rules, for the other tests to compare with.
 
 import ./blank { Member }
-import ./token { Part }
+import ./parts { Part }
 
 // A pattern written out in full, in which none is a wildcard.
 pub type Written = List<u8?>

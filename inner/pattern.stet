@@ -4,8 +4,9 @@
 
 part proofs/pattern
 
+import ./parts { Part, parts_fit, tokens_of }
 import ./piece_search
-import ./token { Part, Token }
+import ./token { Token }
 import ./typed { Marks, Mistake }
 
 // Up to this size, trying a piece at each position is quicker than building a table for it.
@@ -41,17 +42,17 @@ pub fn Pattern.parse(symbols: [S], wildcard: S) -> Pattern<S> {
 
 // Returns the pattern that has these parts, in order. With none, it matches only the empty key.
 pub fn Pattern.of_parts<S: Key + Ordered>(parts: [Part<S>]) -> Pattern<S> {
-  claim every symbols: List<S> { result.accepts(symbols) == token.parts_fit(parts, symbols) }
+  claim every symbols: List<S> { result.accepts(symbols) == parts_fit(parts, symbols) }
 
   var tokens = List<Token<S>>()
   for at, part in parts {
     invariant every symbols: List<S> {
-      token.fits(tokens, symbols) == token.parts_fit(parts[..at], symbols)
+      token.fits(tokens, symbols) == parts_fit(parts[..at], symbols)
     }
 
-    more = token.of_part(part)
+    more = tokens_of(part)
     prove every symbols: List<S> {
-      token.fits(tokens + more, symbols) == token.parts_fit(parts[..at + 1], symbols)
+      token.fits(tokens + more, symbols) == parts_fit(parts[..at + 1], symbols)
     } by {
       token.joined_tokens_share_no_symbol(tokens, more, symbols)
     }

@@ -1,5 +1,5 @@
 import ./model
-import ./token { Part }
+import ./parts { Part, tokens_of }
 
 // Returns the symbols that a typed choice allows, among a few.
 fn allowed(text: Str) -> Text {
@@ -168,7 +168,7 @@ fn expect_plain_reading(text: [u8]) {
     panic("a mistake was accepted")
   }
 
-  expect tokens(text, byte_marks) == parts.flat_map(token.of_part)
+  expect tokens(text, byte_marks) == parts.flat_map(tokens_of)
 }
 
 test "every short text is read as the plain reader does, in a choice or not" {
