@@ -8,6 +8,7 @@ import ./inner/blank
 import ./inner/index { Index, Slot }
 import ./inner/parts
 import ./inner/pattern
+import ./inner/piece { occurs_at, occurs_in }
 import ./inner/search
 import ./inner/typed
 
@@ -158,7 +159,7 @@ pub fn FragmentMap.matching(self, wanted: Pattern<S>) -> List<Entry<S, V>> {
 // Returns the entries whose keys start with `beginning`.
 pub fn FragmentMap.starting_with(self, beginning: [S]) -> List<Entry<S, V>> {
   from self
-  claim @is_answer(result, key => pattern.occurs_at(key, beginning, 0))
+  claim @is_answer(result, key => occurs_at(key, beginning, 0))
   claim @checks_few_keys([beginning, []])
 
   @matching(Pattern.of_pieces([beginning, []]))
@@ -167,7 +168,7 @@ pub fn FragmentMap.starting_with(self, beginning: [S]) -> List<Entry<S, V>> {
 // Returns the entries whose keys end with `ending`.
 pub fn FragmentMap.ending_with(self, ending: [S]) -> List<Entry<S, V>> {
   from self
-  claim @is_answer(result, key => pattern.occurs_at(key, ending, key.size - ending.size))
+  claim @is_answer(result, key => occurs_at(key, ending, key.size - ending.size))
   claim @checks_few_keys([[], ending])
 
   @matching(Pattern.of_pieces([[], ending]))
@@ -176,13 +177,13 @@ pub fn FragmentMap.ending_with(self, ending: [S]) -> List<Entry<S, V>> {
 // Returns the entries whose keys have `fragment` anywhere in them, including at either end.
 pub fn FragmentMap.containing(self, fragment: [S]) -> List<Entry<S, V>> {
   from self
-  claim @is_answer(result, key => pattern.occurs_in(key, fragment))
+  claim @is_answer(result, key => occurs_in(key, fragment))
   claim @checks_few_keys([[], fragment, []])
 
   wanted = Pattern.of_pieces([[], fragment, []])
 
   // With this step, an importer's prover needn't work out what the three pieces mean.
-  proof pattern.lone_middle_is_anywhere(wanted.pieces)
+  proof piece.lone_middle_is_anywhere(wanted.pieces)
   @matching(wanted)
 }
 
@@ -316,13 +317,13 @@ pub spec fn FragmentMap.is_in_the_way(
   new_beginning: [S],
 ) -> Bool {
   @value_of(key) is not none
-    and not pattern.occurs_at(key, old_beginning, 0)
+    and not occurs_at(key, old_beginning, 0)
     and @arriving_at(key, old_beginning, new_beginning) is not none
 }
 
 // The value that a rename brings to a key, or none if no key gets that name.
 pub spec fn FragmentMap.arriving_at(self, key: [S], old_beginning: [S], new_beginning: [S]) -> V? {
-  if not pattern.occurs_at(key, new_beginning, 0) { return none }
+  if not occurs_at(key, new_beginning, 0) { return none }
   @value_of(old_beginning + key[new_beginning.size..])
 }
 
@@ -334,7 +335,7 @@ pub spec fn FragmentMap.value_once_renamed(
   new_beginning: [S],
 ) -> V? {
   arriving = @arriving_at(key, old_beginning, new_beginning)
-  if arriving is not none or pattern.occurs_at(key, old_beginning, 0) { return arriving }
+  if arriving is not none or occurs_at(key, old_beginning, 0) { return arriving }
   @value_of(key)
 }
 

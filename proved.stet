@@ -8,7 +8,7 @@ must terminate
 
 import ./fragments { Entry, FragmentMap, Marks, Pattern, PatternPart }
 import ./inner/parts { parts_fit }
-import ./inner/pattern
+import ./inner/piece { has_every_piece, match_has_every_piece, occurs_at }
 import ./inner/rotation { Prefix, Rotation }
 import ./inner/typed
 
@@ -39,7 +39,7 @@ fn edit_value<S: Key + Ordered + Copy + Owned, V: Owned>(
   if edit map.get(key) is some(value) { value = new_value }
 }
 
-// The next seven are about the harm that a user would see, and don't rely on what `fits` means.
+// The next seven are about the harm that a user would see, and don't rely on what `accepts` means.
 
 // A key that was just stored is found by any part of it, whatever its symbols are.
 pub fn put_then_search(edit map: FragmentMap<u8, Int>, key: [u8], start: Size, end: Size) -> Bool {
@@ -94,8 +94,8 @@ pub fn search_for_overlap(map: FragmentMap<u8, Int>, wanted: Pattern<u8>) -> Lis
   claim every entry in result { entry.key.size >= wanted.pieces.sum(piece => piece.size) }
 
   found = map.matching(wanted)
-  prove every entry in found { pattern.has_every_piece(wanted.pieces, entry.key) } by {
-    pattern.match_has_every_piece(wanted.pieces, entry.key)
+  prove every entry in found { has_every_piece(wanted.pieces, entry.key) } by {
+    match_has_every_piece(wanted.pieces, entry.key)
   }
 
   found
@@ -167,9 +167,9 @@ proof fn rotations_are_occurrences<S: Equal>(key: [S], offset: Size, piece: [S],
 
   require offset <= key.size
 
-  claim turned.starts_with(:inside(piece)) == pattern.occurs_at(key, piece, offset)
+  claim turned.starts_with(:inside(piece)) == occurs_at(key, piece, offset)
   claim turned.starts_with(:across(ending, piece))
-    == (key[offset..] == ending and pattern.occurs_at(key[..offset], piece, 0))
+    == (key[offset..] == ending and occurs_at(key[..offset], piece, 0))
 }
 
 // A generic function is proved for the types that it's called with, so these make every call.

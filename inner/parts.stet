@@ -1,7 +1,7 @@
 // The parts that a caller builds a pattern from, and what they mean.
 
 import ./blank { Blank, Member, is_in_choice }
-import ./token { Token }
+import ./token { Token, tokens_fit }
 
 // All but `plain` and `wildcard` are blanks.
 pub type Part<S> =
@@ -12,12 +12,12 @@ pub type Part<S> =
   | wildcard
 
 pub fn tokens_of<S: Key + Ordered + Copy + Owned>(part: Part<S>) -> List<Token<S>> {
-  claim every symbols: List<S> { token.fits(result, symbols) == part.covers(symbols) }
+  claim every symbols: List<S> { tokens_fit(result, symbols) == part.covers(symbols) }
 
   match part {
     :plain(stretch) => {
       tokens = stretch.map(symbol => Token.plain(symbol))
-      prove every symbols: List<S> { token.fits(tokens, symbols) == (symbols == stretch) } by {
+      prove every symbols: List<S> { tokens_fit(tokens, symbols) == (symbols == stretch) } by {
         token.plain_tokens_fit_themselves(tokens, stretch, symbols)
       }
 

@@ -1,21 +1,22 @@
-// Wildcard patterns over any type of symbol.
+// How a pattern is made and used, for any type of symbol.
 //
 // A pattern keeps its wildcards and blanks apart from its symbols, so no symbol is special.
 
 part proofs/pattern
 
 import ./parts { Part, parts_fit, tokens_of }
-import ./piece_search
-import ./token { Token }
+import ./piece { occurs_at, pieces_fit, pieces_match, without_empty_middles }
+import ./token { Token, tokens_fit, tokens_match, without_repeated_wildcards }
 import ./typed { Marks, Mistake }
 
-// Up to this size, trying a piece at each position is quicker than building a table for it.
-const max_short_piece = 16
-
-// Literal pieces, with a wildcard between each piece and the next. A wildcard stands for any run of
-// symbols, even an empty one. So `a*b*` has the pieces "a", "b" and "".
+// A pattern is kept in two shapes, since the quick one can't express a blank.
 //
-// A blank ends a piece too, so `a?b*` has the same pieces, and its tokens narrow what they match.
+// Its *pieces* are the stretches of plain symbols between its wildcards and blanks, so `a*b*` and
+// `a?b*` both have "a", "b" and "". The index looks them up, and they're matched in linear time, as
+// if each blank were a wildcard. Without a blank, they're the whole pattern.
+//
+// Its *tokens* spell out the blanks too, but matching them can take the key's length times the
+// pattern's. So they're only tried on a key that the pieces have let through.
 pub type Pattern<S: Equal + Copy + Owned> {
   pub readonly pieces: List<List<S>>,
   tokens: List<Token<S>>? = none,  // Only a pattern that has a blank needs these.
@@ -47,12 +48,12 @@ pub fn Pattern.of_parts<S: Key + Ordered>(parts: [Part<S>]) -> Pattern<S> {
   var tokens = List<Token<S>>()
   for at, part in parts {
     invariant every symbols: List<S> {
-      token.fits(tokens, symbols) == parts_fit(parts[..at], symbols)
+      tokens_fit(tokens, symbols) == parts_fit(parts[..at], symbols)
     }
 
     more = tokens_of(part)
     prove every symbols: List<S> {
-      token.fits(tokens + more, symbols) == parts_fit(parts[..at + 1], symbols)
+      tokens_fit(tokens + more, symbols) == parts_fit(parts[..at + 1], symbols)
     } by {
       token.joined_tokens_share_no_symbol(tokens, more, symbols)
     }
@@ -78,7 +79,7 @@ pub fn Pattern.typed<S: Key + Ordered>(text: [S], marks: Marks<S>) -> Pattern<S>
   tokens = typed.tokens(text, marks)
   prove every key: List<S> {
     every symbols: List<S> {
-      if token.spell(tokens, key) { token.fits(tokens, symbols) == (symbols == key) }
+      if token.spell(tokens, key) { tokens_fit(tokens, symbols) == (symbols == key) }
     }
   } by {
     token.plain_tokens_fit_themselves(tokens, key, symbols)
@@ -88,7 +89,7 @@ pub fn Pattern.typed<S: Key + Ordered>(text: [S], marks: Marks<S>) -> Pattern<S>
 }
 
 fn Pattern.of_tokens(tokens: [Token<S>]) -> Pattern<S> {
-  claim every symbols: List<S> { result.accepts(symbols) == token.fits(tokens, symbols) }
+  claim every symbols: List<S> { result.accepts(symbols) == tokens_fit(tokens, symbols) }
   claim result.pieces == stretches([], tokens)
   claim result.has_blank() == any next in tokens { next is :blank(_) }
 
@@ -114,77 +115,23 @@ internal fn Pattern.has_blank(self) -> Bool { @tokens is not none }
 pub fn Pattern.matches(self, symbols: [S]) -> Bool {
   claim result == @accepts(symbols)
 
-  @pieces_match(symbols) and (@tokens is not some(tokens) or token.matches(tokens, symbols))
+  pieces_match(@pieces, symbols) and (@tokens is not some(tokens) or tokens_match(tokens, symbols))
 }
 
-// Returns true if the pattern would match with a wildcard in place of each blank.
-fn Pattern.pieces_match(self, symbols: [S]) -> Bool {
-  claim result == fits(@pieces, symbols)
+// Returns a pattern that means the same, with one wildcard for each run of them. So trying it on a
+// short key is quick, however long the pattern is.
+internal fn Pattern.simplified(self) -> Pattern<S> {
+  claim every symbols: List<S> { result.accepts(symbols) == @accepts(symbols) }
 
-  last = @pieces.size - 1
-  if last == 0 { return symbols == @pieces[0] }
-
-  // Each piece takes the earliest place that it can, which leaves the most room for the others.
-  var rest = symbols.strip_prefix(@pieces[0]) else return false
-  for at in 1..last {
-    invariant fits(@pieces, symbols) == fits_after_gap(@pieces[at..], rest)
-
-    proof earliest_is_best(@pieces[at..], rest)
-    rest = after_first(rest, @pieces[at]) else return false
+  Pattern {
+    pieces: without_empty_middles(@pieces),
+    tokens: @tokens.map(tokens => without_repeated_wildcards(tokens)),
   }
-
-  rest.ends_with(@pieces[last])
-}
-
-// Returns a pattern that means the same, with one wildcard for each run of them. Each of its middle
-// pieces uses up a symbol, so trying it on a short key is quick however long the pattern is.
-pub fn simplified<S: Equal + Copy + Owned>(pattern: Pattern<S>) -> Pattern<S> {
-  claim every symbols: List<S> { result.accepts(symbols) == pattern.accepts(symbols) }
-
-  last = pattern.pieces.size - 1
-  var pieces = List<List<S>>()
-  for at, piece in pattern.pieces {
-    invariant every symbols: List<S> {
-      fits(pieces + pattern.pieces[at..], symbols) == fits(pattern.pieces, symbols)
-    }
-
-    if 0 < at < last and piece.is_empty() {
-      proof empty_middle_changes_nothing(pieces, pattern.pieces[at..])
-      continue
-    }
-
-    pieces.push(piece)
-  }
-
-  Pattern { pieces, tokens: pattern.tokens.map(tokens => token.simplified(tokens)) }
-}
-
-// Returns what follows the first occurrence of `piece`, or none if it doesn't occur.
-fn after_first<S: Equal>(symbols: [S], piece: [S]) -> [S]? {
-  from symbols
-  claim if result is some(rest) {
-    start = symbols.size - rest.size - piece.size
-    is_first_at(symbols, piece, start) and rest == symbols[start + piece.size..]
-  } else {
-    every start in 0..=symbols.size { not occurs_at(symbols, piece, start) }
-  }
-
-  if piece.size > max_short_piece {
-    proof whole_overlaps_are_occurrences(symbols, piece)
-    start = try piece_search.first_start(symbols, piece)
-    return symbols[start + piece.size..]
-  }
-
-  for start in 0..symbols.size - piece.size + 1 {
-    if symbols[start..].starts_with(piece) { return symbols[start + piece.size..] }
-  }
-
-  none
 }
 
 // What it means to match.
 pub spec fn Pattern.accepts(self, symbols: [S]) -> Bool {
-  fits(@pieces, symbols) and (@tokens is not some(tokens) or token.fits(tokens, symbols))
+  pieces_fit(@pieces, symbols) and (@tokens is not some(tokens) or tokens_fit(tokens, symbols))
 }
 
 // The stretches of plain symbols between the other tokens. The first of them continues `begun`.
@@ -195,28 +142,4 @@ spec fn stretches<S: Equal + Copy + Owned>(begun: [S], tokens: [Token<S>]) -> [L
   if tokens.size == 0 { return [begun] }
   if tokens[0] is :plain(symbol) { return stretches(begun + [symbol], tokens[1..]) }
   [begun] + stretches([], tokens[1..])
-}
-
-// Whether the symbols are the pieces in order, with any run between each two.
-pub spec fn fits<S: Exact + Equal>(pieces: [List<S>], symbols: [S]) -> Bool {
-  // This saves a caller's proof from guessing where the ending starts.
-  claim if pieces.size == 2 {
-    start = symbols.size - pieces[1].size
-    result
-      == (occurs_at(symbols, pieces[0], 0)
-        and occurs_at(symbols, pieces[1], start)
-        and pieces[0].size <= start)
-  }
-
-  if pieces.size <= 1 { return pieces.size == 1 and symbols == pieces[0] }
-  occurs_at(symbols, pieces[0], 0)
-    and any start in pieces[0].size..=symbols.size { fits(pieces[1..], symbols[start..]) }
-}
-
-pub spec fn occurs_at<S: Exact + Equal>(symbols: [S], piece: [S], start: Int) -> Bool {
-  0 <= start <= symbols.size - piece.size and symbols[start..start + piece.size] == piece
-}
-
-pub spec fn occurs_in<S: Exact + Equal>(symbols: [S], piece: [S]) -> Bool {
-  any start in 0..=symbols.size { occurs_at(symbols, piece, start) }
 }

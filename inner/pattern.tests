@@ -38,18 +38,6 @@ test "every small pattern agrees with the plain matcher on every small key" {
   }
 }
 
-test "pieces on both sides of the short limit agree with the plain matcher" {
-  run = "a".repeat(each(max_short_piece - 2..=max_short_piece + 1))
-  keys = model.all_words("ab", 5).map(word => word.replace("a", run))
-  for text in model.all_words("ab*", 3).map(word => concat(["*", word.replace("a", run), "*"])) {
-    pattern = Pattern<u8>.parse(text, '*')
-    written = model.stars_as_wildcards(text)
-    for key in keys {
-      expect pattern.matches(key) == model.plainly_matches(written, key)
-    }
-  }
-}
-
 test "plain parts join up, and without a blank they make the pattern that `parse` does" {
   built = Pattern<u8>.of_parts([:plain(['a']), :plain([]), :plain(['?', 'b']), :wildcard])
   expect built == Pattern<u8>.parse("a?b*", '*')

@@ -3,7 +3,8 @@
 part proofs/search
 
 import ./index { Index, Slot }
-import ./pattern { Pattern, fits }
+import ./pattern { Pattern }
+import ./piece { match_has_every_piece, pieces_fit }
 import ./rotation { Prefix, Rotation }
 
 // Returns the slots of the keys that match, each once, in ascending order of key.
@@ -17,7 +18,7 @@ pub fn matching_slots<S: Ordered + Copy + Owned>(keys: Index<S>, wanted: Pattern
   claim before Pattern<S>.matches(_, key) { has_rarest_piece(key, keys, wanted) }
 
   possible = candidates(keys, wanted)
-  simple = pattern.simplified(wanted)
+  simple = wanted.simplified()
   var slots = List<Slot>()
   for at, slot in possible {
     invariant every other: Slot {

@@ -1,4 +1,4 @@
-// A pattern written out in full, as it has to be to match its blanks.
+// Matches a pattern that's written out in full, with a token for each symbol, blank and wildcard.
 
 part proofs/token
 
@@ -10,8 +10,8 @@ pub type Token<S: Equal + Copy + Owned> = plain(S) | blank(Blank<S>) | wildcard
 //
 // When they stop matching, the latest wildcard takes one more symbol. An earlier one never has to,
 // so no token is tried twice on the same symbol.
-pub fn matches<S: Equal + Copy + Owned>(tokens: [Token<S>], symbols: [S]) -> Bool {
-  claim result == fits(tokens, symbols)
+pub fn tokens_match<S: Equal + Copy + Owned>(tokens: [Token<S>], symbols: [S]) -> Bool {
+  claim result == tokens_fit(tokens, symbols)
 
   // These are the first token and the first symbol after the latest wildcard, or 0 before any.
   var first = 0, start = 0
@@ -19,7 +19,7 @@ pub fn matches<S: Equal + Copy + Owned>(tokens: [Token<S>], symbols: [S]) -> Boo
     invariant if first == 0 {
       start == 0
     } else {
-      fits(tokens, symbols) == fits_from(tokens[first..], symbols, start)
+      tokens_fit(tokens, symbols) == fits_from(tokens[first..], symbols, start)
     }
 
     decreases tokens.size - first + symbols.size - start
@@ -40,16 +40,18 @@ pub fn matches<S: Equal + Copy + Owned>(tokens: [Token<S>], symbols: [S]) -> Boo
 }
 
 // Returns tokens that mean the same, with one wildcard for each run of them.
-pub fn simplified<S: Equal + Copy + Owned>(tokens: [Token<S>]) -> List<Token<S>> {
-  claim every symbols: List<S> { fits(result, symbols) == fits(tokens, symbols) }
+pub fn without_repeated_wildcards<S: Equal + Copy + Owned>(tokens: [Token<S>]) -> List<Token<S>> {
+  claim every symbols: List<S> { tokens_fit(result, symbols) == tokens_fit(tokens, symbols) }
 
   var kept = List<Token<S>>()
   for at, token in tokens {
-    invariant every symbols: List<S> { fits(kept + tokens[at..], symbols) == fits(tokens, symbols) }
+    invariant every symbols: List<S> {
+      tokens_fit(kept + tokens[at..], symbols) == tokens_fit(tokens, symbols)
+    }
 
     if token is :wildcard and tokens.get(at + 1) is some(:wildcard) {
       prove every symbols: List<S> {
-        fits(kept + tokens[at..], symbols) == fits(kept + tokens[at + 1..], symbols)
+        tokens_fit(kept + tokens[at..], symbols) == tokens_fit(kept + tokens[at + 1..], symbols)
       } by {
         two_wildcards_are_one(kept, tokens[at..], symbols)
       }
@@ -88,12 +90,12 @@ fn Token.takes(self, symbol: S) -> Bool {
 }
 
 // What it means to match: each token takes its own symbols, in order, and none is left over.
-pub spec fn fits<S: Equal + Copy + Owned>(tokens: [Token<S>], symbols: [S]) -> Bool {
+pub spec fn tokens_fit<S: Equal + Copy + Owned>(tokens: [Token<S>], symbols: [S]) -> Bool {
   if tokens.size == 0 { return symbols.size == 0 }
   if tokens[0] is :wildcard {
-    any start in 0..=symbols.size { fits(tokens[1..], symbols[start..]) }
+    any start in 0..=symbols.size { tokens_fit(tokens[1..], symbols[start..]) }
   } else {
-    symbols.size > 0 and tokens[0].can_be(symbols[0]) and fits(tokens[1..], symbols[1..])
+    symbols.size > 0 and tokens[0].can_be(symbols[0]) and tokens_fit(tokens[1..], symbols[1..])
   }
 }
 

@@ -10,7 +10,7 @@ fn tokens_of(text: [u8]) -> List<Token<u8>> {
   })
 }
 
-fn is_match(text: Str, key: Str) -> Bool { matches(tokens_of(text), key) }
+fn is_match(text: Str, key: Str) -> Bool { tokens_match(tokens_of(text), key) }
 
 test is_match {
   "", ""           => true
@@ -38,7 +38,7 @@ test "every small pattern with blanks agrees with the plain matcher on every sma
     })
 
     for key in keys {
-      expect matches(tokens, key) == model.plainly_fills(places, key)
+      expect tokens_match(tokens, key) == model.plainly_fills(places, key)
     }
   }
 }

@@ -1,10 +1,11 @@
 import ./model
 import ./parts { Part, tokens_of }
+import ./token { tokens_match }
 
 // Returns the symbols that a typed choice allows, among a few.
 fn allowed(text: Str) -> Text {
   choice = tokens(text, byte_marks)
-  `!*+,-09?[\]abcde`.bytes.filter(symbol => token.matches(choice, [symbol])).utf8_lossy()
+  `!*+,-09?[\]abcde`.bytes.filter(symbol => tokens_match(choice, [symbol])).utf8_lossy()
 }
 
 test allowed {
@@ -70,9 +71,9 @@ test "a choice of bytes is refused as soon as part of a letter is read in it" {
 
 test "a choice can hold any escaped byte, and an unescaped one below 128" {
   byte = u8(each(127, 128, 255))
-  expect token.matches(tokens(['[', '\\', byte, ']'], byte_marks), [byte])
+  expect tokens_match(tokens(['[', '\\', byte, ']'], byte_marks), [byte])
   if byte == 127 {
-    expect token.matches(tokens(['[', byte, ']'], byte_marks), [byte])
+    expect tokens_match(tokens(['[', byte, ']'], byte_marks), [byte])
   } else {
     expect tokens(['[', byte, ']'], byte_marks) fails Mistake {
       kind: :non_ascii_in_choice,

@@ -8,7 +8,7 @@ spec fn is_in_family<S: Exact + Equal>(key: [S], beginning: [S], rests: [List<S>
 
 spec fn FragmentMap.is_without_family(self, before: FragmentMap<S, V>, beginning: [S]) -> Bool {
   every key: List<S> {
-    if pattern.occurs_at(key, beginning, 0) {
+    if occurs_at(key, beginning, 0) {
       @value_of(key) is none
     } else {
       identical(@value_of(key), before.value_of(key))
@@ -23,8 +23,7 @@ proof fn slots_give_the_family<S: Key + Ordered + Copy + Owned, V: Owned>(
   rests: [List<S>],
 ) {
   require every slot: Slot {
-    slots.has(slot)
-      == (map.index.is_used(slot) and pattern.occurs_at(map.index.key_at(slot), beginning, 0))
+    slots.has(slot) == (map.index.is_used(slot) and occurs_at(map.index.key_at(slot), beginning, 0))
   }
 
   require slots.all_distinct(slot => slot), rests.size == slots.size
@@ -42,9 +41,9 @@ proof fn family_has_every_key<S: Key + Ordered + Copy + Owned, V: Owned>(
 
   claim every key: List<S> {
     is_in_family(key, beginning, rests)
-      == (pattern.occurs_at(key, beginning, 0) and map.value_of(key) is not none)
+      == (occurs_at(key, beginning, 0) and map.value_of(key) is not none)
   } by {
-    if pattern.occurs_at(key, beginning, 0) { prove key == beginning + key[beginning.size..] }
+    if occurs_at(key, beginning, 0) { prove key == beginning + key[beginning.size..] }
   }
 }
 
@@ -59,7 +58,7 @@ proof fn new_names_are_free<S: Key + Ordered + Copy + Owned, V: Owned>(
   require emptied.is_without_family(before, old_beginning)
   require every rest in rests {
     key = new_beginning + rest
-    pattern.occurs_at(key, old_beginning, 0) or before.value_of(key) is none
+    occurs_at(key, old_beginning, 0) or before.value_of(key) is none
   }
 
   claim every rest in rests { emptied.value_of(new_beginning + rest) is none }
@@ -87,8 +86,7 @@ proof fn moving_is_renaming<S: Key + Ordered + Copy + Owned, V: Owned>(
   claim every key: List<S> {
     identical(after.value_of(key), before.value_once_renamed(key, old_beginning, new_beginning))
   } by {
-    if pattern.occurs_at(key, new_beginning, 0)
-        and rests.find(key[new_beginning.size..]) is some(at) {
+    if occurs_at(key, new_beginning, 0) and rests.find(key[new_beginning.size..]) is some(at) {
       prove key == new_beginning + rests[at]
     } else {
       prove before.arriving_at(key, old_beginning, new_beginning) is none

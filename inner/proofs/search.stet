@@ -18,10 +18,10 @@ proof fn match_has_the_prefix<S: Ordered + Copy + Owned>(
   prefix: Prefix<S>,
   key: [S],
 ) {
-  require fits(wanted.pieces, key), is_a_piece(prefix, wanted)
+  require pieces_fit(wanted.pieces, key), is_a_piece(prefix, wanted)
   claim prefix.is_found_in(key)
 
-  pattern.match_has_every_piece(wanted.pieces, key)
+  match_has_every_piece(wanted.pieces, key)
 
   // The key is cut where its ending starts. The beginning fits before that, as the two don't
   // overlap.

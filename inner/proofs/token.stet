@@ -5,7 +5,7 @@ part of token
 
 // Whether the tokens match what's left of the symbols, from `start` or from some later position.
 spec fn fits_from<S: Equal + Copy + Owned>(tokens: [Token<S>], symbols: [S], start: Int) -> Bool {
-  0 <= start and any later in start..=symbols.size { fits(tokens, symbols[later..]) }
+  0 <= start and any later in start..=symbols.size { tokens_fit(tokens, symbols[later..]) }
 }
 
 // Whether the first `size` tokens can be the first `size` symbols.
@@ -20,8 +20,8 @@ proof fn each_takes_one_symbol<S: Equal + Copy + Owned>(
   size: Int,
 ) {
   require 0 <= size <= tokens.size, every at in 0..size { tokens[at] is not :wildcard }
-  claim fits(tokens, symbols)
-    == (agree(tokens, symbols, size) and fits(tokens[size..], symbols[size..]))
+  claim tokens_fit(tokens, symbols)
+    == (agree(tokens, symbols, size) and tokens_fit(tokens[size..], symbols[size..]))
   decreases size
 
   if size > 0 { each_takes_one_symbol(tokens, symbols, size - 1) }
@@ -34,18 +34,19 @@ proof fn what_a_try_shows<S: Equal + Copy + Owned>(
   size: Int,
 ) {
   require 0 <= start <= symbols.size, agree(tokens, symbols[start..], size)
-  claim fits(tokens, symbols[start..]) == fits(tokens[size..], symbols[start + size..])
+  claim tokens_fit(tokens, symbols[start..]) == tokens_fit(tokens[size..], symbols[start + size..])
 
   // Starting later can't help if there are no symbols to spare, or if a wildcard could take them.
   claim if start + size == symbols.size { not fits_from(tokens, symbols, start + 1) }
   claim if tokens.get(size) is some(:wildcard) {
     rest_fits = fits_from(tokens[size + 1..], symbols, start + size)
-    fits(tokens, symbols[start..]) == rest_fits and fits_from(tokens, symbols, start) == rest_fits
+    tokens_fit(tokens, symbols[start..]) == rest_fits
+      and fits_from(tokens, symbols, start) == rest_fits
   }
 
   prove every later in start..=symbols.size {
-    if fits(tokens, symbols[later..]) {
-      later + size <= symbols.size and fits(tokens[size..], symbols[later + size..])
+    if tokens_fit(tokens, symbols[later..]) {
+      later + size <= symbols.size and tokens_fit(tokens[size..], symbols[later + size..])
     }
   } by {
     each_takes_one_symbol(tokens, symbols[later..], size)
@@ -53,7 +54,7 @@ proof fn what_a_try_shows<S: Equal + Copy + Owned>(
 
   if tokens.get(size) is some(:wildcard) {
     prove every at in 0..=symbols.size {
-      fits(tokens[size..], symbols[at..]) == fits_from(tokens[size + 1..], symbols, at)
+      tokens_fit(tokens[size..], symbols[at..]) == fits_from(tokens[size + 1..], symbols, at)
     }
   }
 }
@@ -64,18 +65,18 @@ proof fn two_wildcards_are_one<S: Equal + Copy + Owned>(
   symbols: [S],
 ) {
   require after.size > 1, after[0] is :wildcard, after[1] is :wildcard
-  claim fits(before + after, symbols) == fits(before + after[1..], symbols)
+  claim tokens_fit(before + after, symbols) == tokens_fit(before + after[1..], symbols)
 
   if before.size > 0 {
     prove every start in 0..=symbols.size {
-      fits(before[1..] + after, symbols[start..])
-        == fits(before[1..] + after[1..], symbols[start..])
+      tokens_fit(before[1..] + after, symbols[start..])
+        == tokens_fit(before[1..] + after[1..], symbols[start..])
     } by {
       two_wildcards_are_one(before[1..], after, symbols[start..])
     }
   } else {
     prove every start in 0..=symbols.size {
-      fits(after[1..], symbols[start..]) == fits_from(after[2..], symbols, start)
+      tokens_fit(after[1..], symbols[start..]) == fits_from(after[2..], symbols, start)
     }
   }
 }
@@ -86,7 +87,7 @@ pub proof fn plain_tokens_fit_themselves<S: Equal + Copy + Owned>(
   symbols: [S],
 ) {
   require spell(tokens, stretch)
-  claim fits(tokens, symbols) == (symbols == stretch)
+  claim tokens_fit(tokens, symbols) == (symbols == stretch)
 }
 
 pub spec fn fit_at_cut<S: Equal + Copy + Owned>(
@@ -95,7 +96,9 @@ pub spec fn fit_at_cut<S: Equal + Copy + Owned>(
   symbols: [S],
   cut: Int,
 ) -> Bool {
-  0 <= cut <= symbols.size and fits(left, symbols[..cut]) and fits(right, symbols[cut..])
+  0 <= cut <= symbols.size
+    and tokens_fit(left, symbols[..cut])
+    and tokens_fit(right, symbols[cut..])
 }
 
 pub proof fn joined_tokens_share_no_symbol<S: Equal + Copy + Owned>(
@@ -103,12 +106,12 @@ pub proof fn joined_tokens_share_no_symbol<S: Equal + Copy + Owned>(
   right: [Token<S>],
   symbols: [S],
 ) {
-  claim fits(left + right, symbols)
+  claim tokens_fit(left + right, symbols)
     == any cut in 0..=symbols.size { fit_at_cut(left, right, symbols, cut) }
 
-  if fits(left + right, symbols) { match_can_be_cut(left, right, symbols) }
+  if tokens_fit(left + right, symbols) { match_can_be_cut(left, right, symbols) }
   prove every cut in 0..=symbols.size {
-    if fit_at_cut(left, right, symbols, cut) { fits(left + right, symbols) }
+    if fit_at_cut(left, right, symbols, cut) { tokens_fit(left + right, symbols) }
   } by {
     matches_can_be_joined(left, right, symbols, cut)
   }
@@ -119,12 +122,12 @@ proof fn match_can_be_cut<S: Equal + Copy + Owned>(
   right: [Token<S>],
   symbols: [S],
 ) {
-  require fits(left + right, symbols)
+  require tokens_fit(left + right, symbols)
   claim any cut in 0..=symbols.size { fit_at_cut(left, right, symbols, cut) }
 
   if left.size > 0 {
     prove every size in 0..=symbols.size {
-      if can_take(left[0], symbols, size) and fits(left[1..] + right, symbols[size..]) {
+      if can_take(left[0], symbols, size) and tokens_fit(left[1..] + right, symbols[size..]) {
         any cut in 0..=symbols.size { fit_at_cut(left, right, symbols, cut) }
       }
     } by {
@@ -140,12 +143,12 @@ proof fn matches_can_be_joined<S: Equal + Copy + Owned>(
   cut: Int,
 ) {
   require fit_at_cut(left, right, symbols, cut)
-  claim fits(left + right, symbols)
+  claim tokens_fit(left + right, symbols)
 
   if left.size > 0 {
     prove every size in 0..=cut {
-      if can_take(left[0], symbols, size) and fits(left[1..], symbols[..cut][size..]) {
-        fits(left + right, symbols)
+      if can_take(left[0], symbols, size) and tokens_fit(left[1..], symbols[..cut][size..]) {
+        tokens_fit(left + right, symbols)
       }
     } by {
       matches_can_be_joined(left[1..], right, symbols[size..], cut - size)
