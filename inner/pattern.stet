@@ -19,16 +19,18 @@ import ./typed { Marks, Mistake }
 // pattern's. So they're only tried on a key that the pieces have let through.
 pub type Pattern<S: Equal + Copy + Owned> {
   pub readonly pieces: List<List<S>>,
-  tokens: List<Token<S>>? = none,  // Only a pattern that has a blank needs these.
+  kind: Kind<S> = :without_blanks,
 } where pieces.size > 0
 
 Pattern is Equal
+
+type Kind<S: Equal + Copy + Owned> = without_blanks | with_blanks(tokens: List<Token<S>>)
 
 // Returns the pattern that has a wildcard between each of these pieces and the next. Every symbol
 // in a piece stands for itself. Begin or end with an empty piece to leave that end open.
 pub fn Pattern.of_pieces(pieces: [[S]]) -> Pattern<S> {
   require pieces.size > 0
-  claim result.pieces == pieces and result.tokens is none
+  claim result.pieces == pieces and not result.has_blank()
 
   Pattern { pieces: pieces.map(piece => piece.list()) }
 }
@@ -36,7 +38,8 @@ pub fn Pattern.of_pieces(pieces: [[S]]) -> Pattern<S> {
 // Returns the pattern in which each `wildcard` among the symbols is a wildcard. To search for that
 // symbol itself, choose another wildcard or use `of_pieces`.
 pub fn Pattern.parse(symbols: [S], wildcard: S) -> Pattern<S> {
-  claim result.pieces == symbols.split_where(symbol => symbol == wildcard) and result.tokens is none
+  claim result.pieces == symbols.split_where(symbol => symbol == wildcard)
+    and not result.has_blank()
 
   Pattern.of_pieces(symbols.split_where(symbol => symbol == wildcard))
 }
@@ -106,16 +109,17 @@ fn Pattern.of_tokens(tokens: [Token<S>]) -> Pattern<S> {
   }
 
   if not tokens.any(next => next is :blank(_)) { return Pattern { pieces } }
-  Pattern { pieces, tokens: tokens.list() }
+  Pattern { pieces, kind: :with_blanks(tokens.list()) }
 }
 
-internal fn Pattern.has_blank(self) -> Bool { @tokens is not none }
+internal fn Pattern.has_blank(self) -> Bool { @kind is :with_blanks(_) }
 
 // Returns true if the pattern matches the whole of `symbols`.
 pub fn Pattern.matches(self, symbols: [S]) -> Bool {
   claim result == @accepts(symbols)
 
-  pieces_match(@pieces, symbols) and (@tokens is not some(tokens) or tokens_match(tokens, symbols))
+  pieces_match(@pieces, symbols)
+    and (@kind is not :with_blanks(tokens) or tokens_match(tokens, symbols))
 }
 
 // Returns a pattern that means the same, with one wildcard for each run of them. So trying it on a
@@ -123,15 +127,15 @@ pub fn Pattern.matches(self, symbols: [S]) -> Bool {
 internal fn Pattern.simplified(self) -> Pattern<S> {
   claim every symbols: List<S> { result.accepts(symbols) == @accepts(symbols) }
 
-  Pattern {
-    pieces: without_empty_middles(@pieces),
-    tokens: @tokens.map(tokens => without_repeated_wildcards(tokens)),
-  }
+  pieces = without_empty_middles(@pieces)
+  :with_blanks(tokens) = @kind else return Pattern { pieces }
+  Pattern { pieces, kind: :with_blanks(without_repeated_wildcards(tokens)) }
 }
 
 // What it means to match.
 pub spec fn Pattern.accepts(self, symbols: [S]) -> Bool {
-  pieces_fit(@pieces, symbols) and (@tokens is not some(tokens) or tokens_fit(tokens, symbols))
+  pieces_fit(@pieces, symbols)
+    and (@kind is not :with_blanks(tokens) or tokens_fit(tokens, symbols))
 }
 
 // The stretches of plain symbols between the other tokens. The first of them continues `begun`.
