@@ -150,7 +150,12 @@ pub fn FragmentMap.rename(edit self, old_beginning: [S], new_beginning: [S]) -> 
 pub fn FragmentMap.matching(self, wanted: Pattern<S>) -> List<Entry<S, V>> {
   from self
   claim @is_answer(result, key => wanted.accepts(key))
-  claim search.is_within_rarest_count(pattern.Pattern.matches.calls.size, @index, wanted)
+  claim search.checks_few_keys(
+    pattern.Pattern.matches.calls.size,
+    @index,
+    wanted.pieces,
+    pattern.has_blank(wanted),
+  )
   claim before pattern.Pattern<S>.matches(_, key) { search.has_rarest_piece(key, @index, wanted) }
 
   search.matching_slots(@index, wanted).map(slot => @entry(slot))
@@ -362,5 +367,5 @@ pub spec fn FragmentMap.is_answer(
 // Whether the search has checked no more keys than the number of times that the rarest of these
 // pieces occurs.
 pub spec fn FragmentMap.checks_few_keys(self, pieces: [List<S>]) -> Bool {
-  search.is_within_every_count(pattern.Pattern.matches.calls.size, @index, pieces, has_blank: false)
+  search.checks_few_keys(pattern.Pattern.matches.calls.size, @index, pieces, has_blank: false)
 }

@@ -30,7 +30,7 @@ type Kind<S: Equal + Copy + Owned> = without_blanks | with_blanks(tokens: List<T
 // in a piece stands for itself. Begin or end with an empty piece to leave that end open.
 pub fn Pattern.of_pieces(pieces: [[S]]) -> Pattern<S> {
   require pieces.size > 0
-  claim result.pieces == pieces and not result.has_blank()
+  claim result.pieces == pieces and not has_blank(result)
 
   Pattern { pieces: pieces.map(piece => piece.list()) }
 }
@@ -38,8 +38,7 @@ pub fn Pattern.of_pieces(pieces: [[S]]) -> Pattern<S> {
 // Returns the pattern in which each `wildcard` among the symbols is a wildcard. To search for that
 // symbol itself, choose another wildcard or use `of_pieces`.
 pub fn Pattern.parse(symbols: [S], wildcard: S) -> Pattern<S> {
-  claim result.pieces == symbols.split_where(symbol => symbol == wildcard)
-    and not result.has_blank()
+  claim result.pieces == symbols.split_where(symbol => symbol == wildcard) and not has_blank(result)
 
   Pattern.of_pieces(symbols.split_where(symbol => symbol == wildcard))
 }
@@ -94,7 +93,7 @@ pub fn Pattern.typed<S: Key + Ordered>(text: [S], marks: Marks<S>) -> Pattern<S>
 fn Pattern.of_tokens(tokens: [Token<S>]) -> Pattern<S> {
   claim every symbols: List<S> { result.accepts(symbols) == tokens_fit(tokens, symbols) }
   claim result.pieces == stretches([], tokens)
-  claim result.has_blank() == any next in tokens { next is :blank(_) }
+  claim has_blank(result) == any next in tokens { next is :blank(_) }
 
   var pieces = List<List<S>>(), begun = List<S>()
   for at, next in tokens {
@@ -112,7 +111,10 @@ fn Pattern.of_tokens(tokens: [Token<S>]) -> Pattern<S> {
   Pattern { pieces, kind: :with_blanks(tokens.list()) }
 }
 
-internal fn Pattern.has_blank(self) -> Bool { @kind is :with_blanks(_) }
+// This isn't a method, since the package's users would get it too.
+pub fn has_blank<S: Equal + Copy + Owned>(pattern: Pattern<S>) -> Bool {
+  pattern.kind is :with_blanks(_)
+}
 
 // Returns true if the pattern matches the whole of `symbols`.
 pub fn Pattern.matches(self, symbols: [S]) -> Bool {

@@ -3,7 +3,7 @@
 part proofs/search
 
 import ./index { Index, Slot }
-import ./pattern { Pattern }
+import ./pattern { Pattern, has_blank }
 import ./piece { match_has_every_piece, pieces_fit }
 import ./rotation { Prefix, Rotation }
 
@@ -14,7 +14,7 @@ pub fn matching_slots<S: Ordered + Copy + Owned>(keys: Index<S>, wanted: Pattern
     every i in 0..j { keys.key_at(result[i]) < keys.key_at(result[j]) }
   }
 
-  claim is_within_rarest_count(Pattern.matches.calls.size, keys, wanted)
+  claim checks_few_keys(Pattern.matches.calls.size, keys, wanted.pieces, has_blank(wanted))
   claim before Pattern<S>.matches(_, key) { has_rarest_piece(key, keys, wanted) }
 
   possible = candidates(keys, wanted)
@@ -39,7 +39,7 @@ fn candidates<S: Ordered + Copy + Owned>(keys: Index<S>, wanted: Pattern<S>) -> 
   }
 
   claim (every slot in result { keys.is_used(slot) }) and result.all_distinct(slot => slot)
-  claim is_within_rarest_count(result.size, keys, wanted)
+  claim checks_few_keys(result.size, keys, wanted.pieces, has_blank(wanted))
   claim every slot in result { has_rarest_piece(keys.key_at(slot), keys, wanted) }
 
   pieces = wanted.pieces
@@ -63,7 +63,7 @@ fn rarest_prefix<S: Ordered + Copy + Owned>(keys: Index<S>, wanted: Pattern<S>) 
   from wanted
   require wanted.pieces.size > 1
   claim is_a_piece(result, wanted)
-  claim is_within_rarest_count(keys.occurrences(result), keys, wanted)
+  claim checks_few_keys(keys.occurrences(result), keys, wanted.pieces, has_blank(wanted))
 
   pieces = wanted.pieces
   last = pieces.size - 1
@@ -94,7 +94,7 @@ fn rarest_prefix<S: Ordered + Copy + Owned>(keys: Index<S>, wanted: Pattern<S>) 
 // than visiting a piece that occurs more often than that. A key may cost far more to try with one.
 fn ends_are_a_piece<S: Ordered + Copy + Owned>(wanted: Pattern<S>) -> Bool {
   pieces = wanted.pieces
-  not (wanted.has_blank() and pieces[0].is_empty() and pieces[pieces.size - 1].is_empty())
+  not (has_blank(wanted) and pieces[0].is_empty() and pieces[pieces.size - 1].is_empty())
 }
 
 pub spec fn is_match<S: Ordered + Copy + Owned>(
@@ -105,26 +105,19 @@ pub spec fn is_match<S: Ordered + Copy + Owned>(
   keys.is_used(slot) and wanted.accepts(keys.key_at(slot))
 }
 
-pub spec fn is_within_rarest_count<S: Ordered + Copy + Owned>(
-  number: Int,
-  keys: Index<S>,
-  wanted: Pattern<S>,
-) -> Bool {
-  is_within_every_count(number, keys, wanted.pieces, wanted.has_blank())
-}
-
-// Whether the number is no more than how often the pattern's ends, or any of its middle pieces,
-// occur. A pattern with no wildcard or blank is a whole key, which occurs at most once.
-pub spec fn is_within_every_count<S: Ordered + Copy + Owned>(
-  number: Int,
+// The limit on a search: whether the count of keys that it checks is no more than how often the
+// pattern's ends, or any of its middle pieces, occur. A lone piece is a whole key, which occurs at
+// most once.
+pub spec fn checks_few_keys<S: Ordered + Copy + Owned>(
+  count: Int,
   keys: Index<S>,
   pieces: [List<S>],
   has_blank: Bool,
 ) -> Bool {
   last = pieces.size - 1
-  if last <= 0 { return number <= 1 }
-  (skips_ends(pieces, has_blank) or number <= keys.occurrences(:across(pieces[last], pieces[0])))
-    and every at in 1..last { number <= keys.occurrences(:inside(pieces[at])) }
+  if last <= 0 { return count <= 1 }
+  (skips_ends(pieces, has_blank) or count <= keys.occurrences(:across(pieces[last], pieces[0])))
+    and every at in 1..last { count <= keys.occurrences(:inside(pieces[at])) }
 }
 
 // With a blank, two empty ends aren't a piece. The claims say so apart from `ends_are_a_piece`, so
@@ -145,6 +138,6 @@ pub spec fn has_rarest_piece<S: Ordered + Copy + Owned>(
   any piece: Prefix<S> {
     is_a_piece(piece, wanted)
       and piece.is_found_in(key)
-      and is_within_rarest_count(keys.occurrences(piece), keys, wanted)
+      and checks_few_keys(keys.occurrences(piece), keys, wanted.pieces, has_blank(wanted))
   }
 }

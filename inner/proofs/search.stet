@@ -9,7 +9,7 @@ spec fn is_a_piece<S: Ordered + Copy + Owned>(prefix: Prefix<S>, wanted: Pattern
     :across(ending, beginning) => pieces.size > 1
       and beginning == pieces[0]
       and ending == pieces[pieces.size - 1]
-      and (not skips_ends(pieces, wanted.has_blank()) or every piece in pieces { piece.is_empty() })
+      and (not skips_ends(pieces, has_blank(wanted)) or every piece in pieces { piece.is_empty() })
   }
 }
 
