@@ -67,17 +67,15 @@ fn rarest_prefix<S: Ordered + Copy + Owned>(keys: Index<S>, wanted: Pattern<S>) 
 
   pieces = wanted.pieces
   last = pieces.size - 1
-  var rarest: Prefix<S> = :across(pieces[last], pieces[0])
-  if last == 1 { return rarest }
-  var fewest = if ends_are_a_piece(wanted) { keys.count(rarest) } else { Int.max_value() }
-  for at in 1..last {
-    invariant if fewest == Int.max_value() {
-      not ends_are_a_piece(wanted) and every piece in pieces[..at] { piece.is_empty() }
-    } else {
-      is_a_piece(rarest, wanted) and fewest == keys.occurrences(rarest)
-    }
+  ends: Prefix<S> = :across(pieces[last], pieces[0])
+  if last == 1 { return ends }
 
-    invariant keys.occurrences(rarest) <= keys.occurrences(:inside([]))
+  // With no plain symbol at all, the empty ends lead to every key.
+  first = first_usable_piece(wanted) else return ends
+  var rarest: Prefix<S> = if first == 0 { ends } else { :inside(pieces[first]) }
+  var fewest = keys.count(rarest)
+  for at in first + 1..last {
+    invariant is_a_piece(rarest, wanted) and fewest == keys.occurrences(rarest)
     invariant every i in 1..at {
       pieces[i].is_empty() or fewest <= keys.occurrences(:inside(pieces[i]))
     }
@@ -88,6 +86,12 @@ fn rarest_prefix<S: Ordered + Copy + Owned>(keys: Index<S>, wanted: Pattern<S>) 
   }
 
   rarest
+}
+
+// Returns the position of the first piece that a search could start from, where 0 is the two ends.
+fn first_usable_piece<S: Ordered + Copy + Owned>(wanted: Pattern<S>) -> Size? {
+  if ends_are_a_piece(wanted) { return 0 }
+  wanted.pieces.find_where(piece => not piece.is_empty())
 }
 
 // Every key has two empty ends. Without a blank they still count, since trying every key is quicker
