@@ -9,11 +9,11 @@ pub type Member<S> = symbol(S) | range(low: S, high: S)
 // A blank allows the symbols that its members hold, or else all those outside them.
 //
 // A pattern without blanks works for symbols that have no order, so `Pattern.matches` can't ask for
-// one. A blank brings the order with it instead, in `holds`, which is always `choice_holds`.
+// one. A blank brings the order with it instead, in `lookup`.
 pub type Blank<S: Equal + Copy + Owned> {
-  members: List<Member<S>>,  // Unless there are only a few, they ascend and don't overlap.
+  members: List<Member<S>>,
   is_outside: Bool,
-  holds: fn([Member<S>], S) -> Bool,
+  lookup: fn([Member<S>], S) -> Bool,  // Whichever of the two searches below suits the members.
 }
 
 Blank is Equal
@@ -24,8 +24,17 @@ pub fn Blank.new<S: Key + Ordered>(members: [Member<S>], is_outside: Bool) -> Bl
     result.is_allowed(symbol) == (is_in_choice(symbol, members) != is_outside)
   }
 
-  kept = if members.size <= max_short_choice { members.list() } else { merged(sorted(members)) }
-  Blank { members: kept, is_outside, holds: choice_holds }
+  var kept = members.list()
+  if kept.size > max_short_choice {
+    kept = merged(sorted(kept))
+
+    // Merging may leave only a few.
+    if kept.size > max_short_choice {
+      return Blank { members: kept, is_outside, lookup: binary_search }
+    }
+  }
+
+  Blank { members: kept, is_outside, lookup: linear_search }
 }
 
 // Returns the blank that allows every symbol.
@@ -34,43 +43,38 @@ pub fn Blank.any_symbol<S: Key + Ordered>() -> Blank<S> { Blank.new([], is_outsi
 pub fn Blank.allows(self, symbol: S) -> Bool {
   claim result == @is_allowed(symbol)
 
-  @holds(@members, symbol) != @is_outside
+  @lookup(@members, symbol) != @is_outside
 }
 
-fn choice_holds<S: Ordered>(members: [Member<S>], symbol: S) -> Bool {
-  claim if members.size <= max_short_choice or is_ascending(members) {
-    result == is_in_choice(symbol, members)
-  }
+fn linear_search<S: Ordered>(members: [Member<S>], symbol: S) -> Bool {
+  claim result == is_in_choice(symbol, members)
 
-  if members.size > max_short_choice { return long_choice_holds(members, symbol) }
   members.any(member => member.holds(symbol))
 }
 
-// Short choices are slower if this is written out in `choice_holds`.
-fn long_choice_holds<S: Ordered>(members: [Member<S>], symbol: S) -> Bool {
-  claim if is_ascending(members) { result == is_in_choice(symbol, members) }
+fn binary_search<S: Ordered>(members: [Member<S>], symbol: S) -> Bool {
+  claim if are_merged(members) { result == is_in_choice(symbol, members) }
 
   at = members.partition_point(member => member.high() < symbol)
   at < members.size and members[at].holds(symbol)
 }
 
-fn sorted<S: Ordered + Copy + Owned>(members: [Member<S>]) -> List<Member<S>> {
-  claim is_sorted(result) and hold_the_same(result, members)
+fn sorted<S: Ordered + Copy + Owned>(take members: List<Member<S>>) -> List<Member<S>> {
+  claim start_in_order(result) and hold_the_same(result, old members)
 
-  var all = members.list()
-  all.sort_with((a, b) => a.low() < b.low())
-  all
+  members.sort_with((a, b) => a.low() < b.low())
+  members
 }
 
 // Joins the members that overlap, and leaves out the backward ranges.
 fn merged<S: Ordered + Copy + Owned>(members: [Member<S>]) -> List<Member<S>> {
   // As a `proved require`, the condition would have every importer prove this, for its own symbols.
-  claim if is_sorted(members) { is_ascending(result) and hold_the_same(result, members) }
+  claim if start_in_order(members) { are_merged(result) and hold_the_same(result, members) }
 
   var kept = List<Member<S>>()
   for at, member in members {
-    invariant if is_sorted(members) {
-      is_ascending(kept) and hold_the_same(kept, members[..at]) and every i in at..members.size {
+    invariant if start_in_order(members) {
+      are_merged(kept) and hold_the_same(kept, members[..at]) and every i in at..members.size {
         every done in kept { done.low() <= members[i].low() }
       }
     }
@@ -106,7 +110,7 @@ fn Member.high(self) -> read S {
   }
 }
 
-pub spec fn Blank.is_allowed(self, symbol: S) -> Bool { @holds(@members, symbol) != @is_outside }
+pub spec fn Blank.is_allowed(self, symbol: S) -> Bool { @lookup(@members, symbol) != @is_outside }
 
 pub spec fn is_in_choice<S: Ordered>(symbol: S, members: [Member<S>]) -> Bool {
   any member in members {
@@ -122,12 +126,12 @@ spec fn hold_the_same<S: Ordered>(members: [Member<S>], others: [Member<S>]) -> 
 }
 
 // Whether no member starts before an earlier one does.
-spec fn is_sorted<S: Ordered>(members: [Member<S>]) -> Bool {
+spec fn start_in_order<S: Ordered>(members: [Member<S>]) -> Bool {
   members.sorted((a, b) => a.low() < b.low())
 }
 
 // Whether no member is backward, and each ends before the later ones start.
-spec fn is_ascending<S: Ordered>(members: [Member<S>]) -> Bool {
+spec fn are_merged<S: Ordered>(members: [Member<S>]) -> Bool {
   every j, member in members {
     member.low() <= member.high() and every i in 0..j { members[i].high() < member.low() }
   }
