@@ -20,8 +20,8 @@ pub type Pattern<S: Equal + Copy + Owned> = pattern.Pattern<S>
 pub type PatternPart<S> = parts.Part<S>
 pub type ChoiceMember<S> = blank.Member<S>
 
-// The seven symbols that `Pattern.typed` gives a meaning to. `Marks.new` names your own, and fails
-// with `RepeatedMark` unless they all differ.
+// The seven symbols that `Pattern.typed` gives a meaning to, and any that it refuses in a choice.
+// `Marks.new` names your own seven, and fails with `RepeatedMark` unless they all differ.
 pub type Marks<S: Equal + Copy + Owned> = typed.Marks<S>
 pub type RepeatedMark = typed.RepeatedMark
 

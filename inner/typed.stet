@@ -3,7 +3,7 @@
 import ./blank { Blank, Member }
 import ./token { Token }
 
-// The seven symbols that have a meaning in a typed pattern.
+// How a pattern is typed: the seven symbols that have a meaning, and any that a choice refuses.
 pub type Marks<S: Equal + Copy + Owned> {
   pub readonly wildcard: S,
   pub readonly any_symbol: S,
@@ -12,8 +12,9 @@ pub type Marks<S: Equal + Copy + Owned> {
   pub readonly range: S,
   pub readonly outside: S,
   pub readonly escape: S,
-  // Symbols from this one up are only parts of letters. Just `byte_marks` has one.
-  least_partial: S? = none,
+  // A choice refuses the symbols from this one up, unless they're escaped. Only `byte_marks` sets
+  // it, since listing each byte of a letter such as é would miss that letter and find others.
+  choice_refuses_from: S? = none,
 }
   claim all_differ([@wildcard, @any_symbol, @open, @close, @range, @outside, @escape])
 
@@ -67,7 +68,7 @@ pub const byte_marks = Marks<u8> {
   range: '-',
   outside: '!',
   escape: '\\',
-  least_partial: 128,
+  choice_refuses_from: 128,
 }
 
 pub const char_marks = Marks<Char> {
@@ -100,7 +101,11 @@ pub fn tokens<S: Key + Ordered + Copy + Owned>(text: [S], marks: Marks<S>) -> Li
 
     decreases text.size - at
 
-    (next, end) = token_at(text, at, marks)
+    (next, end) = token_at(text, at, marks) catch kind {
+      // An unfinished escape is the last symbol. Any other mistake is in a choice that opens here.
+      fail Mistake { kind, position: if kind is :unfinished_escape { text.size - 1 } else { at } }
+    }
+
     read_so_far.push(next)
     at = end
   }
@@ -108,7 +113,8 @@ pub fn tokens<S: Key + Ordered + Copy + Owned>(text: [S], marks: Marks<S>) -> Li
   read_so_far
 }
 
-// This and the functions below return what starts at a position, and the position after it.
+// This and the functions below return what starts at a position, and the position after it. They
+// fail with just a MistakeKind.
 fn token_at<S: Key + Ordered + Copy + Owned>(
   text: [S],
   at: Size,
@@ -126,60 +132,46 @@ fn token_at<S: Key + Ordered + Copy + Owned>(
 
 fn choice_at<S: Key + Ordered + Copy + Owned>(
   text: [S],
-  position: Size,
+  start: Size,
   marks: Marks<S>,
 ) -> (Token<S>, Size) {
-  require position < text.size
-  claim if succeeds { position < result.1 <= text.size }
+  require start < text.size
+  claim if succeeds { start < result.1 <= text.size }
 
-  var at = position + 1, members = List<Member<S>>()
+  var at = start + 1, members = List<Member<S>>()
   is_outside = at < text.size and text[at] == marks.outside
   if is_outside { at += 1 }
   while at < text.size and text[at] != marks.close {
     decreases text.size - at
 
-    (member, end) = member_at(text, at, position, marks)
-    if member is :range(low, high) and high < low {
-      fail Mistake { kind: :backward_range, position }
-    }
-
+    (member, end) = member_at(text, at, marks)
+    if member is :range(low, high) and high < low { fail MistakeKind.backward_range }
     members.push(member)
     at = end
   }
 
-  if at == text.size { fail Mistake { kind: :unclosed_choice, position } }
-  if members.is_empty() { fail Mistake { kind: :empty_choice, position } }
+  if at == text.size { fail MistakeKind.unclosed_choice }
+  if members.is_empty() { fail MistakeKind.empty_choice }
   (:blank(Blank.new(members, is_outside)), at + 1)
 }
 
-fn member_at<S: Ordered + Copy + Owned>(
-  text: [S],
-  at: Size,
-  choice_position: Size,
-  marks: Marks<S>,
-) -> (Member<S>, Size) {
+fn member_at<S: Ordered + Copy + Owned>(text: [S], at: Size, marks: Marks<S>) -> (Member<S>, Size) {
   require at < text.size
   claim if succeeds { at < result.1 <= text.size }
 
-  (low, next) = listed_symbol_at(text, at, choice_position, marks)
+  (low, next) = listed_symbol_at(text, at, marks)
   is_range = next + 1 < text.size and text[next] == marks.range and text[next + 1] != marks.close
   if not is_range { return (:symbol(low), next) }
-  (high, end) = listed_symbol_at(text, next + 1, choice_position, marks)
+  (high, end) = listed_symbol_at(text, next + 1, marks)
   (:range(low, high), end)
 }
 
-// A choice would list each byte of a letter such as é, and so miss that letter and find others.
-fn listed_symbol_at<S: Ordered + Copy + Owned>(
-  text: [S],
-  at: Size,
-  choice_position: Size,
-  marks: Marks<S>,
-) -> (S, Size) {
+fn listed_symbol_at<S: Ordered + Copy + Owned>(text: [S], at: Size, marks: Marks<S>) -> (S, Size) {
   require at < text.size
   claim if succeeds { at < result.1 <= text.size }
 
-  if marks.least_partial is some(least) and text[at] >= least {
-    fail Mistake { kind: :non_ascii_in_choice, position: choice_position }
+  if marks.choice_refuses_from is some(least) and text[at] >= least {
+    fail MistakeKind.non_ascii_in_choice
   }
 
   symbol_at(text, at, marks)
@@ -190,7 +182,7 @@ fn symbol_at<S: Equal + Copy + Owned>(text: [S], at: Size, marks: Marks<S>) -> (
   claim if succeeds { at < result.1 <= text.size }
 
   if text[at] != marks.escape { return (text[at], at + 1) }
-  if at + 1 == text.size { fail Mistake { kind: :unfinished_escape, position: at } }
+  if at + 1 == text.size { fail MistakeKind.unfinished_escape }
   (text[at + 1], at + 2)
 }
 

@@ -108,7 +108,7 @@ fn Keystroke.is_mark(self, mark: u8) -> Bool { @symbol == mark and not @is_escap
 
 fn Keystroke.is_partial(self) -> Bool { @symbol >= 128 and not @is_escaped }
 
-// Reads the text in passes, as the ticket words it: first the escapes, and then each whole choice.
+// Reads the text in two passes: first the escapes, and then each whole choice.
 fn plainly_read(text: [u8]) -> List<Part<u8>> {
   var strokes = List<Keystroke>(), is_escaped = false
   for position, symbol in text {
