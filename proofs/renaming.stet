@@ -2,20 +2,6 @@
 
 part of fragments
 
-spec fn is_in_family<S: Exact + Equal>(key: [S], beginning: [S], rests: [List<S>]) -> Bool {
-  any rest in rests { key == beginning + rest }
-}
-
-spec fn FragmentMap.is_without_family(self, before: FragmentMap<S, V>, beginning: [S]) -> Bool {
-  every key: List<S> {
-    if occurs_at(key, beginning, 0) {
-      @value_of(key) is none
-    } else {
-      identical(@value_of(key), before.value_of(key))
-    }
-  }
-}
-
 proof fn slots_give_the_family<S: Key + Ordered + Copy + Owned, V: Owned>(
   map: FragmentMap<S, V>,
   beginning: [S],
