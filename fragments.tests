@@ -1,5 +1,6 @@
 import random
-import ./inner/model { Letter, Word }
+import ./inner/model { Letter, Word, spelled_in }
+import ./tests/helpers { Stop, Ticket, catalog, found_by_parsed, found_by_typed, listed }
 
 test "a key has the value that was last put under it" {
   var stock = FragmentMap<u8, Int>.new()
@@ -12,33 +13,19 @@ test "a key has the value that was last put under it" {
   expect stock.remove("AB-1") is none and stock.is_empty()
 }
 
-fn catalog(keys: [Str]) -> FragmentMap<u8, Int> {
-  var map = FragmentMap<u8, Int>.new()
-  for at, key in keys { map.put(key, at) }
-  map
-}
-
-fn listed(entries: [Entry<u8, Int>]) -> Text {
-  entries.map(entry => entry.key.utf8_lossy()).join(" ")
-}
-
-fn like(map: FragmentMap<u8, Int>, text: Str) -> Text {
-  listed(map.matching(Pattern.parse(text, '*')))
-}
-
 test "keys are found by their beginning or their ending, in order" {
   map = catalog(["bolt-m8", "nut-m8", "bolt-m10", "bolt", "m8-bolt"])
   expect listed(map.starting_with("bolt")) == "bolt bolt-m10 bolt-m8"
   expect listed(map.ending_with("m8")) == "bolt-m8 nut-m8"
-  expect like(map, "bolt*8") == "bolt-m8" and like(map, "bolt") == "bolt"
+  expect found_by_parsed(map, "bolt*8") == "bolt-m8" and found_by_parsed(map, "bolt") == "bolt"
   expect map.starting_with("bolts").is_empty() and map.ending_with("m").is_empty()
-  expect map.entries().map(entry => entry.value) == [3, 2, 0, 4, 1]
+  expect map.entries().map(entry => entry.value) == [4, 3, 1, 5, 2]
 }
 
 test "a beginning and an ending can't claim the same symbols" {
   map = catalog(["a", "aba", "abba", "ababa"])
-  expect like(map, "ab*ba") == "ababa abba"
-  expect like(map, "a*a") == "aba ababa abba"
+  expect found_by_parsed(map, "ab*ba") == "ababa abba"
+  expect found_by_parsed(map, "a*a") == "aba ababa abba"
 }
 
 test "a key is listed once, however often the fragment repeats in it" {
@@ -46,7 +33,8 @@ test "a key is listed once, however often the fragment repeats in it" {
   expect listed(map.containing("an")) == "banana bandana"
   expect listed(map.containing("ana")) == "banana bandana"
   expect listed(map.containing("a")) == "banana bandana cab"
-  expect like(map, "*ana*ana*") == "" and like(map, "*an*an*") == "banana bandana"
+  expect found_by_parsed(map, "*ana*ana*") == ""
+    and found_by_parsed(map, "*an*an*") == "banana bandana"
 }
 
 test "a fragment doesn't wrap from a key's end to its beginning" {
@@ -80,11 +68,6 @@ test "every byte can be in a key and be searched for" {
   }
 }
 
-data Stop { line: Int, name: Text }
-Stop is Ordered
-
-unique type Ticket { number: Int }
-
 test "symbols can be of any ordered type, and values needn't be copyable" {
   harbor = Stop { line: 1, name: "Harbor" }
   mill = Stop { line: -2, name: "Mill" }
@@ -105,43 +88,41 @@ test "a copy of a map doesn't change with the original" {
 test "the empty key is a key like any other" {
   var map = catalog(["", "a"])
   expect map.starting_with("").size == 2 and map.ending_with("").size == 2
-  expect map.matching(Pattern.parse("", '*')).map(entry => entry.value) == [0]
-  expect map.remove("") == 0
+  expect map.matching(Pattern.parse("", '*')).map(entry => entry.value) == [1]
+  expect map.remove("") == 1
   expect listed(map.entries()) == "a"
-}
-
-fn typing(map: FragmentMap<u8, Int>, text: Str) -> Text {
-  listed(map.matching(Pattern.typed(text, byte_marks)))
 }
 
 test "codes are found by their shape, as the catalog changes" {
   var map = catalog(["NUT-M10-A2", "NUT-M6-A2", "NUT-M7-A4", "NUT-M8-A4", "NUT-M8-SS"])
-  expect typing(map, "NUT-M[68]-A[24]") == "NUT-M6-A2 NUT-M8-A4"
-  expect typing(map, "NUT-M??-*") == "NUT-M10-A2"
-  expect typing(map, "*M[6-7]-*") == "NUT-M6-A2 NUT-M7-A4"
-  expect typing(map, "*[!0-9]") == "NUT-M8-SS"
+  expect found_by_typed(map, "NUT-M[68]-A[24]") == "NUT-M6-A2 NUT-M8-A4"
+  expect found_by_typed(map, "NUT-M??-*") == "NUT-M10-A2"
+  expect found_by_typed(map, "*M[6-7]-*") == "NUT-M6-A2 NUT-M7-A4"
+  expect found_by_typed(map, "*[!0-9]") == "NUT-M8-SS"
   map.remove("NUT-M6-A2")
   map.put("NUT-M6-A4", 0)
-  expect typing(map, "NUT-M[68]-A[24]") == "NUT-M6-A4 NUT-M8-A4"
+  expect found_by_typed(map, "NUT-M[68]-A[24]") == "NUT-M6-A4 NUT-M8-A4"
 }
 
 test "a blank takes one symbol, and shares it with no other part" {
   map = catalog(["", "a", "aa", "aba", "ababa", "abba"])
-  expect typing(map, "?") == "a" and typing(map, "?*?") == "aa aba ababa abba"
-  expect typing(map, "a?*?a") == "ababa abba"
-  expect typing(map, "*a?a*") == "aba ababa" and typing(map, "a?a") == "aba"
+  expect found_by_typed(map, "?") == "a" and found_by_typed(map, "?*?") == "aa aba ababa abba"
+  expect found_by_typed(map, "a?*?a") == "ababa abba"
+  expect found_by_typed(map, "*a?a*") == "aba ababa" and found_by_typed(map, "a?a") == "aba"
   expect map.matching(Pattern.typed("", byte_marks)).map(entry => entry.key.size) == [0]
 }
 
 test "marks can be searched for, and the older ways of making a pattern take them literally" {
   map = catalog([`a!b`, `a*b`, `a-b`, `a?b`, `a\b`, `a]b`, `axb`])
-  expect typing(map, `a?b`) == `a!b a*b a-b a?b a\b a]b axb`
-  expect typing(map, `a\?b`) == `a?b` and typing(map, `a\\b`) == `a\b`
-  expect typing(map, `a]b`) == `a]b` and typing(map, `a[*?]b`) == `a*b a?b`
-  expect typing(map, `a[x!-]b`) == `a!b a-b axb`
-  expect typing(map, `a[w\-y\]]b`) == `a-b a]b`
-  expect typing(map, `a[!!-?]b`) == `a\b a]b axb`
-  expect like(map, `a?b`) == `a?b` and like(map, `a\b`) == `a\b` and like(map, `a[x]b`) == ""
+  expect found_by_typed(map, `a?b`) == `a!b a*b a-b a?b a\b a]b axb`
+  expect found_by_typed(map, `a\?b`) == `a?b` and found_by_typed(map, `a\\b`) == `a\b`
+  expect found_by_typed(map, `a]b`) == `a]b` and found_by_typed(map, `a[*?]b`) == `a*b a?b`
+  expect found_by_typed(map, `a[x!-]b`) == `a!b a-b axb`
+  expect found_by_typed(map, `a[w\-y\]]b`) == `a-b a]b`
+  expect found_by_typed(map, `a[!!-?]b`) == `a\b a]b axb`
+  expect found_by_parsed(map, `a?b`) == `a?b`
+    and found_by_parsed(map, `a\b`) == `a\b`
+    and found_by_parsed(map, `a[x]b`) == ""
   expect listed(map.matching(Pattern.of_pieces(["a?", ""]))) == `a?b`
 }
 
@@ -179,19 +160,20 @@ test "a blank is a character in a map of characters, and a byte in a map of byte
   }
 
   bytes = catalog(["cafe", "caf\u{E9}"])
-  expect typing(bytes, "caf?") == "cafe" and typing(bytes, "caf??") == "caf\u{E9}"
+  expect found_by_typed(bytes, "caf?") == "cafe" and found_by_typed(bytes, "caf??") == "caf\u{E9}"
 }
 
 test "in a map of bytes, an accented letter in a typed choice is refused" {
   map = catalog(["cafe", "cafè", "café"])
-  expect typing(map, "caf[eé]") fails Mistake { kind: :non_ascii_in_choice, position: 3 }
-  expect typing(map, "*[é]*") fails Mistake { kind: :non_ascii_in_choice, position: 1 }
+  expect found_by_typed(map, "caf[eé]") fails Mistake { kind: :non_ascii_in_choice, position: 3 }
+  expect found_by_typed(map, "*[é]*") fails Mistake { kind: :non_ascii_in_choice, position: 1 }
 }
 
 test "a letter's bytes can be plain, escaped, built, or in a choice with the caller's marks" {
   map = catalog(["cafe", "cafè", "café"])
-  expect typing(map, "*é*") == "café" and typing(map, "[a-c]afé") == "café"
-  expect typing(map, "caf[!e]*") == "cafè café" and typing(map, "caf??") == "cafè café"
+  expect found_by_typed(map, "*é*") == "café" and found_by_typed(map, "[a-c]afé") == "café"
+  expect found_by_typed(map, "caf[!e]*") == "cafè café"
+    and found_by_typed(map, "caf??") == "cafè café"
   for wanted in [
     Pattern<u8>.typed(concat([`caf[\`, [195], "]?"]), byte_marks),
     Pattern<u8>.of_parts([:wildcard, :one_of([:symbol(195)]), :wildcard]),
@@ -232,8 +214,8 @@ test "a text that's accepted for bytes finds the same keys as it does for charac
 test "thirty wildcards with blanks don't try every way to split a key" {
   key = "a".repeat(200)
   map = catalog([key])
-  expect typing(map, "*a?".repeat(30) + "*[!a]") == ""
-  expect typing(map, "*a?".repeat(30) + "*[a]") == key
+  expect found_by_typed(map, "*a?".repeat(30) + "*[!a]") == ""
+  expect found_by_typed(map, "*a?".repeat(30) + "*[a]") == key
 }
 
 test "a pattern of whole numbers is built from parts" {
@@ -242,27 +224,26 @@ test "a pattern of whole numbers is built from parts" {
   var map = FragmentMap<Int, Int>.new()
   for key in keys { map.put(key, 0) }
 
-  expect built(map, [:plain([7]), :one_of([:range(0, trillion)]), :wildcard]) == keys[3..]
-  expect built(map, [:plain([7]), :one_of([:range(5, -5)])]).is_empty()
-  expect built(map, [:outside([])]) == [[7]] and built(map, [:one_of([])]).is_empty()
-  expect built(map, []) == [[]]
+  expect found_by_parts(map, [:plain([7]), :one_of([:range(0, trillion)]), :wildcard]) == keys[3..]
+  expect found_by_parts(map, [:plain([7]), :one_of([:range(5, -5)])]).is_empty()
+  expect found_by_parts(map, [:outside([])]) == [[7]]
+    and found_by_parts(map, [:one_of([])]).is_empty()
+  expect found_by_parts(map, []) == [[]]
 }
 
-fn built(map: FragmentMap<Int, Int>, parts: [PatternPart<Int>]) -> List<List<Int>> {
+fn found_by_parts(map: FragmentMap<Int, Int>, parts: [PatternPart<Int>]) -> List<List<Int>> {
   map.matching(Pattern.of_parts(parts)).map(entry => entry.key.list())
 }
 
 test "a long typed choice finds just the matching keys, among 100,000" {
   set_time_limit(120s)
-  var map = FragmentMap<u8, Int>.new()
-  for n in 0..100_000 { map.put("BLT-M8-{n.zero_pad(5)}-SS", n) }
-
+  map = catalog(model.many_codes())
   many = "z".repeat(10_000)
-  expect typing(map, "*4173[!{many}7-93-51-4]-SS") == "BLT-M8-41730-SS BLT-M8-41736-SS"
-  expect typing(map, "*4173[{many}7-93-51-4]-SS")
+  expect found_by_typed(map, "*4173[!{many}7-93-51-4]-SS") == "BLT-M8-41730-SS BLT-M8-41736-SS"
+  expect found_by_typed(map, "*4173[{many}7-93-51-4]-SS")
     == [1, 2, 3, 4, 5, 7, 8, 9].map(digit => "BLT-M8-4173{digit}-SS").join(" ")
-  expect typing(map, "M[{many}9-0]") fails Mistake { kind: :backward_range, position: 1 }
-  expect typing(map, "*[{many}]*") == ""
+  expect found_by_typed(map, "M[{many}9-0]") fails Mistake { kind: :backward_range, position: 1 }
+  expect found_by_typed(map, "*[{many}]*") == ""
 }
 
 test "a long built choice finds just the matching keys, among 100,000" {
@@ -272,39 +253,32 @@ test "a long built choice finds just the matching keys, among 100,000" {
   for key in keys { map.put(key, 0) }
 
   tens = List.filled_by(10_000, n => ChoiceMember<Int>.symbol(99_990 - 10 * n))
-  expect built(map, [:wildcard, :one_of(tens), :wildcard]) == keys.filter(key => key[0] % 10 == 0)
-  expect built(map, [:outside(tens), :wildcard]) == keys.filter(key => key[0] % 10 != 0)
+  expect found_by_parts(map, [:wildcard, :one_of(tens), :wildcard])
+    == keys.filter(key => key[0] % 10 == 0)
+  expect found_by_parts(map, [:outside(tens), :wildcard]) == keys.filter(key => key[0] % 10 != 0)
 }
 
-fn stocked(entries: [(Str, Int)]) -> FragmentMap<u8, Int> {
-  var map = FragmentMap<u8, Int>.new()
-  for (key, value) in entries { map.put(key, value) }
-  map
-}
-
-fn contents(map: FragmentMap<u8, Int>) -> Text {
-  map.entries().map(entry => "{entry.key.utf8_lossy()}={entry.value}").join(" ")
-}
+fn contents(map: FragmentMap<u8, Int>) -> Text { listed(map.entries(), with_values: true) }
 
 test "a renamed family is found by its new code, and not by its old one" {
-  var map = stocked([("BLT-M6-BR", 15), ("BLT-M8-SS", 120), ("NUT-M8-SS", 300)])
+  var map = catalog(["BLT-M6-BR", "BLT-M8-SS", "NUT-M8-SS"])
   expect map.rename("BLT-", "SCREW-") == 2
-  expect contents(map) == "NUT-M8-SS=300 SCREW-M6-BR=15 SCREW-M8-SS=120" and map.size() == 3
+  expect contents(map) == "NUT-M8-SS=3 SCREW-M6-BR=1 SCREW-M8-SS=2" and map.size() == 3
   expect map.containing("LT-").is_empty() and map.get("BLT-M8-SS") is none
-  expect typing(map, "*W-M[68]-*") == "SCREW-M6-BR SCREW-M8-SS"
+  expect found_by_typed(map, "*W-M[68]-*") == "SCREW-M6-BR SCREW-M8-SS"
   expect listed(map.ending_with("SS")) == "NUT-M8-SS SCREW-M8-SS"
   expect map.rename("SCREW-", "BLT-") == 2
-  expect contents(map) == "BLT-M6-BR=15 BLT-M8-SS=120 NUT-M8-SS=300"
+  expect contents(map) == "BLT-M6-BR=1 BLT-M8-SS=2 NUT-M8-SS=3"
 }
 
 test "a rename replaces only the beginning, which may be the whole key" {
-  var map = stocked([("ab", 1), ("abab", 2), ("cab", 3)])
+  var map = catalog(["ab", "abab", "cab"])
   expect map.rename("ab", "x") == 2
   expect contents(map) == "cab=3 x=1 xab=2"
 }
 
 test "either beginning of a rename may be empty" {
-  var map = stocked([("", 1), ("M8", 2)])
+  var map = catalog(["", "M8"])
   expect map.rename("", "OLD-") == 2
   expect contents(map) == "OLD-=1 OLD-M8=2"
   expect map.rename("OLD-", "") == 2
@@ -312,7 +286,7 @@ test "either beginning of a rename may be empty" {
 }
 
 test "a rename takes its beginnings literally, and counts 0 if nothing changes" {
-  var map = stocked([("a*1", 1), ("ab1", 2)])
+  var map = catalog(["a*1", "ab1"])
   expect map.rename("z", "y") == 0
   expect map.rename("ab", "ab") == 0
   expect contents(map) == "a*1=1 ab1=2"
@@ -326,17 +300,16 @@ test "a rename moves values that can't be copied" {
   _ = map.put([7, 2, 7], Ticket { number: 2 })
   _ = map.put([8], Ticket { number: 3 })
   expect map.rename([7], [-1, 0]) == 2
-  expect numbered(map.entries(), ticket => u8(ticket.number))
+  expect map.entries().map(entry => (entry.key.list(), entry.value.number))
     == [([-1, 0, 1], 1), ([-1, 0, 2, 7], 2), ([8], 3)]
 }
 
 test "ten keys are renamed among 100,000" {
   set_time_limit(120s)
-  var map = FragmentMap<u8, Int>.new()
-  for n in 0..100_000 { map.put("BLT-M8-{n.zero_pad(5)}-SS", n) }
+  var map = catalog(model.many_codes())
   expect map.rename("BLT-M8-4173", "OLD-4173") == 10
   expect map.starting_with("OLD-").map(entry => (entry.key.utf8_lossy(), copy entry.value))
-    == List.filled_by(10, n => ("OLD-4173{n}-SS", 41730 + n))
+    == List.filled_by(10, n => ("OLD-4173{n}-SS", 41731 + n))
   expect map.size() == 100_000
 }
 
@@ -363,18 +336,18 @@ test "a rename runs no value's cleanup, even if it's refused" with Shelves = Fak
 }
 
 test "a rename that would replace other keys names the least, and changes nothing" {
-  var map = stocked([("B3", 6), ("B2", 5), ("A3", 3), ("A2", 2), ("A1", 1)])
+  var map = catalog(["B3", "B2", "A3", "A2", "A1"])
   expect map.rename("A", "B") fails KeyTaken { key: ['B', '2'] }
-  expect contents(map) == "A1=1 A2=2 A3=3 B2=5 B3=6"
+  expect contents(map) == "A1=5 A2=4 A3=3 B2=2 B3=1"
   map.remove("B2")
   expect map.rename("A", "B") fails KeyTaken { key: ['B', '3'] }
   map.remove("B3")
   expect map.rename("A", "B") == 3
-  expect contents(map) == "B1=1 B2=2 B3=3"
+  expect contents(map) == "B1=5 B2=4 B3=3"
 }
 
 test "a key can take the place of one that's renamed with it, but not of one that stays" {
-  var map = stocked([("a", 1), ("aa", 2), ("aaa", 3)])
+  var map = catalog(["a", "aa", "aaa"])
   expect map.rename("a", "aa") == 3
   expect contents(map) == "aa=1 aaa=2 aaaa=3"
   expect map.rename("aa", "a") == 3
@@ -502,10 +475,6 @@ fn expect_plain_rename<S: Key + Ordered + Copy + Owned, V: Owned>(
   plain = renamed
 }
 
-fn spelled_in<S: Copy + Owned>(symbols: [S; 3], word: [Letter]) -> List<S> {
-  word.map(letter => copy symbols[Int(letter)])
-}
-
 fn part_in<S: Copy + Owned>(symbols: [S; 3], part: PatternPart<Letter>) -> PatternPart<S> {
   match part {
     :plain(word) => :plain(spelled_in(symbols, word))
@@ -524,12 +493,7 @@ fn member_in<S: Copy + Owned>(symbols: [S; 3], member: ChoiceMember<Letter>) -> 
 }
 
 test "it behaves like a Map that's searched from end to end" (steps: List<Step>) {
-  expect_like_a_map(
-    steps,
-    [Letter.least.byte, Letter.star.byte, Letter.greatest.byte],
-    number => number,
-    value => value,
-  )
+  expect_like_a_map(steps, model.tempting_bytes, number => number, value => value)
 }
 
 test "it behaves like a Map with the least and greatest numbers, and values that are none" (
@@ -657,20 +621,19 @@ test "a long key of one repeated symbol is found once, and removed whole" {
   long = "a".repeat(2000)
   var map = catalog([long, "b"])
   expect map.containing(long[1..]).size == 1 and map.containing("a").size == 1
-  expect like(map, "{long[..1000]}*{long[..1000]}") == long
-  expect like(map, "{long[..1001]}*{long[..1000]}") == ""
-  expect map.remove(long) == 0
+  expect found_by_parsed(map, "{long[..1000]}*{long[..1000]}") == long
+  expect found_by_parsed(map, "{long[..1001]}*{long[..1000]}") == ""
+  expect map.remove(long) == 1
   expect listed(map.containing("")) == "b"
 }
 
 test "one pattern serves a map and its copy, which are renamed apart" {
-  var map = stocked([("BLT-M6", 1), ("BLT-M8", 2), ("NUT-M8", 3)])
+  var map = catalog(["BLT-M6", "BLT-M8", "NUT-M8"])
   wanted = Pattern<u8>.typed("B*-M[68]", byte_marks)
   var other = copy map
   expect other.rename("BLT-", "PIN-") == 2
   expect map.rename("NUT-", "BNUT-") == 1
-  found = map.matching(wanted)
-  expect listed(found) == "BLT-M6 BLT-M8 BNUT-M8" and found.map(entry => entry.value) == [1, 2, 3]
+  expect listed(map.matching(wanted), with_values: true) == "BLT-M6=1 BLT-M8=2 BNUT-M8=3"
   expect other.matching(wanted).is_empty()
   expect contents(other) == "NUT-M8=3 PIN-M6=1 PIN-M8=2"
 }
@@ -713,22 +676,16 @@ test "a long choice of accented letters finds its keys, and a rename can add an 
 
 test "a long piece before a blank is found after a false start" {
   run = "a".repeat(20)
-  map = stocked([
-    ("{run}b7", 1),
-    ("{run}aab7x", 2),
-    ("{run}bx", 3),
-    ("{run[1..]}b7", 4),
-    ("{run}bx{run}b9", 5),
-  ])
+  map = catalog(["{run}b7", "{run}aab7x", "{run}bx", "{run[1..]}b7", "{run}bx{run}b9"])
   found = map.matching(Pattern.typed("*{run}b[0-9]*", byte_marks))
   expect found.map(entry => entry.value) == [2, 1, 5]
 }
 
 test "patterns with no plain symbol find their keys, and nothing in an emptied map" {
-  keys = ["", "7", "x", "x7"]
+  keys: List<Text> = ["", "7", "x", "x7"]
   var map = catalog(keys)
-  expect typing(map, "**?**") == "7 x x7" and typing(map, "*[0-9]**") == "7 x7"
-  expect typing(map, "***") == " 7 x x7"
+  expect found_by_typed(map, "**?**") == "7 x x7" and found_by_typed(map, "*[0-9]**") == "7 x7"
+  expect found_by_typed(map, "***") == " 7 x x7"
   for key in keys { map.remove(key) }
   for text in ["**?**", "*[0-9]**", "***"] {
     expect map.matching(Pattern.typed(text, byte_marks)).is_empty()

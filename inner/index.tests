@@ -18,7 +18,7 @@ test "it holds exactly the rotations of its keys, in order" (steps: List<Step>) 
   for step in steps {
     match step {
       :add(word) => {
-        key = model.spelled(word)
+        key = model.spelled_in(model.tempting_bytes, word)
         expect (index.find(key) is not none) == keys.has(key)
         if not keys.has(key) {
           slot = index.add(key)

@@ -1,4 +1,5 @@
-// Slow, plain versions of the spec's rules, for the other tests to compare with.
+// Slow, plain versions of the spec's rules, for the other tests to compare with, and the keys that
+// those tests share.
 
 import ./blank { Member }
 import ./parts { Part }
@@ -79,14 +80,17 @@ pub fn all_words(alphabet: [u8], max_size: Size) -> List<List<u8>> {
 
 expect all_words("ab", 3).size == 15
 
-// Generated keys are short and have few symbols, so that they often overlap. The least and greatest
-// bytes are among them, since those are what an index might be tempted to reserve.
-pub table Letter | byte: u8 {
-  least          | 0
-  star           | '*'
-  greatest       | 255
-}
+// Returns 100,000 part codes, each of which has its own position in it.
+pub fn many_codes() -> List<Text> { List.filled_by(100_000, n => "BLT-M8-{n.zero_pad(5)}-SS") }
 
+// Generated keys are short and have only three letters, so that they often overlap.
+pub type Letter = first | second | third
 pub type Word = List<Letter> where it.size <= 5
 
-pub fn spelled(word: [Letter]) -> List<u8> { word.map(letter => letter.byte) }
+// The bytes that an index might be tempted to reserve.
+pub const tempting_bytes: [u8; 3] = [0, '*', 255]
+
+// Writes a word with one of the symbols for each letter.
+pub fn spelled_in<S: Copy + Owned>(symbols: [S; 3], word: [Letter]) -> List<S> {
+  word.map(letter => copy symbols[Int(letter)])
+}

@@ -1,3 +1,4 @@
+import ./model
 import ./typed { byte_marks }
 
 // Returns the number of keys that a search has to check, among a hundred such as "part-42-steel".
@@ -43,7 +44,7 @@ test checked_with_blanks {
 test "among 100,000 codes, a search with blanks tries only those with its rarest stretch" {
   set_time_limit(120s)
   var keys = Index<u8>.new()
-  for n in 0..100_000 { _ = keys.add("BLT-M8-{n.zero_pad(5)}-SS") }
+  for code in model.many_codes() { _ = keys.add(code) }
 
   middle = Pattern<u8>.typed("???-M?-41733-??", byte_marks)
   expect candidates(keys, middle) == [41733] and matching_slots(keys, middle) == [41733]
