@@ -1,102 +1,54 @@
+// Compares the package with a plain Map that's searched from end to end. These tests build maps
+// with tiny leaves, so that a few keys make a deep tree. The examples, which need no private field,
+// are in tests/.
+
 import random
 import ./inner/model { Letter, Word, spelled_in }
-import ./tests/helpers { Stop, Ticket, catalog, found_by_parsed, found_by_typed, listed }
+import ./tests/helpers { Stop, Ticket }
 
-test "a key has the value that was last put under it" {
-  var stock = FragmentMap<u8, Int>.new()
-  expect stock.is_empty() and stock.put("AB-1", 5) is none
-  expect stock.put("AB-1", 7) == 5
-  if edit stock.get("AB-1") is some(count) { count += 1 }
-  expect stock.get("AB-1") == 8 and stock.size() == 1
-  expect not stock.has("AB-") and not stock.has("B-1A") and not stock.has("")
-  expect stock.remove("AB-1") == 8
-  expect stock.remove("AB-1") is none and stock.is_empty()
+type Piece = List<Letter> where it.size <= 2
+type Pieces = List<Piece> where 1 <= it.size <= 4
+type Parts = List<PatternPart<Letter>> where it.size <= 5
+
+type Step =
+  | put(Word, u8)
+  | remove(Word)
+  | remove_present(u8)
+  | set_present(u8, u8)
+  | rename(Piece, Piece)
+  | search(Pieces)
+  | search_by_parts(Parts)
+
+data Tree { label: Int, children: List<Tree> }
+Tree is Ordered
+
+// Returns the entries as the plain Map would list them, with a number for each value.
+fn numbered<S: Copy + Owned, V>(
+  entries: [Entry<S, V>],
+  number_of: fn(V) -> u8,
+) -> List<(List<S>, u8)> {
+  entries.map(entry => (entry.key.list(), number_of(entry.value)))
 }
 
-test "keys are found by their beginning or their ending, in order" {
-  map = catalog(["bolt-m8", "nut-m8", "bolt-m10", "bolt", "m8-bolt"])
-  expect listed(map.starting_with("bolt")) == "bolt bolt-m10 bolt-m8"
-  expect listed(map.ending_with("m8")) == "bolt-m8 nut-m8"
-  expect found_by_parsed(map, "bolt*8") == "bolt-m8" and found_by_parsed(map, "bolt") == "bolt"
-  expect map.starting_with("bolts").is_empty() and map.ending_with("m").is_empty()
-  expect map.entries().map(entry => entry.value) == [4, 3, 1, 5, 2]
-}
-
-test "a beginning and an ending can't claim the same symbols" {
-  map = catalog(["a", "aba", "abba", "ababa"])
-  expect found_by_parsed(map, "ab*ba") == "ababa abba"
-  expect found_by_parsed(map, "a*a") == "aba ababa abba"
-}
-
-test "a key is listed once, however often the fragment repeats in it" {
-  map = catalog(["banana", "bandana", "cab", "x", "y", "z"])
-  expect listed(map.containing("an")) == "banana bandana"
-  expect listed(map.containing("ana")) == "banana bandana"
-  expect listed(map.containing("a")) == "banana bandana cab"
-  expect found_by_parsed(map, "*ana*ana*") == ""
-    and found_by_parsed(map, "*an*an*") == "banana bandana"
-}
-
-test "a fragment doesn't wrap from a key's end to its beginning" {
-  map = catalog(["abc", "x", "y"])
-  expect map.containing("ca").is_empty() and map.containing("abca").is_empty()
-  expect listed(map.containing("abc")) == "abc"
-}
-
-test "a removed key isn't found, even when another takes its slot" {
-  var map = catalog(["gull", "hawk", "owl"])
-  map.remove("gull")
-  map.put("tern", 9)
-  expect map.containing("ul").is_empty() and map.starting_with("g").is_empty()
-  expect listed(map.ending_with("l")) == "owl" and listed(map.containing("er")) == "tern"
-}
-
-test "every byte can be in a key and be searched for" {
-  var map = FragmentMap<u8, Int>.new()
-  for n in 0..256 { map.put([u8(n), u8(n)], n) }
-  for n in 0..256 {
-    symbol = [u8(n)]
-    both_ends = map.matching(Pattern.of_pieces([symbol, symbol]))
-    for found in [
-      map.starting_with(symbol),
-      map.ending_with(symbol),
-      map.containing(symbol),
-      both_ends,
-    ] {
-      expect found.map(entry => copy entry.value) == [n]
-    }
+fn part_in<S: Copy + Owned>(symbols: [S; 3], part: PatternPart<Letter>) -> PatternPart<S> {
+  match part {
+    :plain(word) => :plain(spelled_in(symbols, word))
+    :any_symbol => :any_symbol
+    :one_of(members) => :one_of(members.map(member => member_in(symbols, member)))
+    :outside(members) => :outside(members.map(member => member_in(symbols, member)))
+    :wildcard => :wildcard
   }
 }
 
-test "symbols can be of any ordered type, and values needn't be copyable" {
-  harbor = Stop { line: 1, name: "Harbor" }
-  mill = Stop { line: -2, name: "Mill" }
-  var routes = FragmentMap<Stop, Ticket>.new()
-  _ = routes.put([harbor, mill, harbor], Ticket { number: 1 })
-  _ = routes.put([mill, harbor], Ticket { number: 2 })
-  expect routes.ending_with([harbor]).map(entry => entry.value.number) == [2, 1]
-  expect routes.containing([harbor, mill]).map(entry => entry.value.number) == [1]
+fn member_in<S: Copy + Owned>(symbols: [S; 3], member: ChoiceMember<Letter>) -> ChoiceMember<S> {
+  match member {
+    :symbol(letter) => :symbol(symbols[Int(letter)])
+    :range(low, high) => :range(symbols[Int(low)], symbols[Int(high)])
+  }
 }
 
-test "a copy of a map doesn't change with the original" {
-  var map = catalog(["ab", "cb"])
-  before = map
-  map.remove("ab")
-  expect listed(before.ending_with("b")) == "ab cb" and listed(map.ending_with("b")) == "cb"
-}
-
-test "the empty key is a key like any other" {
-  var map = catalog(["", "a"])
-  expect map.starting_with("").size == 2 and map.ending_with("").size == 2
-  expect map.matching(Pattern.parse("", '*')).map(entry => entry.value) == [1]
-  expect map.remove("") == 1
-  expect listed(map.entries()) == "a"
-}
-
-// Compares a search with trying the plain matcher on every key.
-fn expect_plain_results(map: FragmentMap<u8, u8>, plain: Map<List<u8>, u8>, pieces: [List<u8>]) {
-  found = map.matching(Pattern.of_pieces(pieces.map(piece => piece[..])))
-  expect numbered(found, value => value) == plain_results(plain, pieces)
+fn random_word(edit rng: random.Rng, max_size: Size) -> List<u8> {
+  List.filled_by(rng.below(max_size + 1), _ => u8(rng.below(3)))
 }
 
 fn plain_results<S: Key + Ordered + Copy + Owned>(
@@ -111,25 +63,30 @@ fn plain_results<S: Key + Ordered + Copy + Owned>(
     .sorted()
 }
 
-fn numbered<S: Copy + Owned, V>(
-  entries: [Entry<S, V>],
-  number_of: fn(V) -> u8,
-) -> List<(List<S>, u8)> {
-  entries.map(entry => (entry.key.list(), number_of(entry.value)))
+// Compares a search with trying the plain matcher on every key.
+fn expect_plain_results(map: FragmentMap<u8, u8>, plain: Map<List<u8>, u8>, pieces: [List<u8>]) {
+  found = map.matching(Pattern.of_pieces(pieces.map(piece => piece[..])))
+  expect numbered(found, value => value) == plain_results(plain, pieces)
 }
 
-type Piece = List<Letter> where it.size <= 2
-type Pieces = List<Piece> where 1 <= it.size <= 4
-type Parts = List<PatternPart<Letter>> where it.size <= 5
+// Renames a family in both maps, and compares the counts or the refusals.
+fn expect_plain_rename<S: Key + Ordered + Copy + Owned, V: Owned>(
+  edit map: FragmentMap<S, V>,
+  edit plain: Map<List<S>, u8>,
+  old_beginning: [S],
+  new_beginning: [S],
+) {
+  (renamed, clashes) = model.plainly_renamed(plain, old_beginning, new_beginning)
+  count = map.rename(old_beginning, new_beginning) catch taken {
+    expect clashes.first() == taken.key
+    return
+  }
 
-type Step =
-  | put(Word, u8)
-  | remove(Word)
-  | remove_present(u8)
-  | set_present(u8, u8)
-  | rename(Piece, Piece)
-  | search(Pieces)
-  | search_by_parts(Parts)
+  expect clashes.is_empty()
+  family_size = plain.count((key, _) => key.starts_with(old_beginning))
+  expect count == if old_beginning == new_beginning { 0 } else { family_size }
+  plain = renamed
+}
 
 // Takes the steps in a map and in a plain Map. Each of a step's letters stands for one of the
 // symbols, and each of its numbers for a value, which the plain Map keeps as that number.
@@ -194,42 +151,6 @@ fn expect_like_a_map<S: Key + Ordered + Copy + Owned, V: Owned>(
   expect numbered(map.entries(), number_of) == plain_results(plain, [[], []])
 }
 
-// Renames a family in both maps, and compares the counts or the refusals.
-fn expect_plain_rename<S: Key + Ordered + Copy + Owned, V: Owned>(
-  edit map: FragmentMap<S, V>,
-  edit plain: Map<List<S>, u8>,
-  old_beginning: [S],
-  new_beginning: [S],
-) {
-  (renamed, clashes) = model.plainly_renamed(plain, old_beginning, new_beginning)
-  count = map.rename(old_beginning, new_beginning) catch taken {
-    expect clashes.first() == taken.key
-    return
-  }
-
-  expect clashes.is_empty()
-  family_size = plain.count((key, _) => key.starts_with(old_beginning))
-  expect count == if old_beginning == new_beginning { 0 } else { family_size }
-  plain = renamed
-}
-
-fn part_in<S: Copy + Owned>(symbols: [S; 3], part: PatternPart<Letter>) -> PatternPart<S> {
-  match part {
-    :plain(word) => :plain(spelled_in(symbols, word))
-    :any_symbol => :any_symbol
-    :one_of(members) => :one_of(members.map(member => member_in(symbols, member)))
-    :outside(members) => :outside(members.map(member => member_in(symbols, member)))
-    :wildcard => :wildcard
-  }
-}
-
-fn member_in<S: Copy + Owned>(symbols: [S; 3], member: ChoiceMember<Letter>) -> ChoiceMember<S> {
-  match member {
-    :symbol(letter) => :symbol(symbols[Int(letter)])
-    :range(low, high) => :range(symbols[Int(low)], symbols[Int(high)])
-  }
-}
-
 test "it behaves like a Map that's searched from end to end" (steps: List<Step>) {
   expect_like_a_map(steps, model.tempting_bytes, number => number, value => value)
 }
@@ -280,9 +201,6 @@ test "it behaves like a Map with symbols that are lists or take no room" (steps:
   expect_like_a_map<(), u8>(steps, [(), (), ()], number => number, value => value)
 }
 
-data Tree { label: Int, children: List<Tree> }
-Tree is Ordered
-
 // The prover doesn't know the order of a recursive type, so only this test covers one.
 test "it behaves like a Map with symbols that are trees" (steps: List<Step>) {
   leaf = Tree { label: 0, children: [] }
@@ -327,10 +245,6 @@ test "every small rename, in every map of short keys, does what the plain one do
   }
 }
 
-fn random_word(edit rng: random.Rng, max_size: Size) -> List<u8> {
-  List.filled_by(rng.below(max_size + 1), _ => u8(rng.below(3)))
-}
-
 // Generated lists of steps are short, so this one makes the tree deep and then empties it.
 test "searches stay right while a larger map grows and shrinks" (seed: u64) {
   var rng = random.new(seed), plain = Map<List<u8>, u8>()
@@ -353,14 +267,4 @@ test "searches stay right while a larger map grows and shrinks" (seed: u64) {
   }
 
   expect map.is_empty() and map.entries().is_empty()
-}
-
-test "a long key of one repeated symbol is found once, and removed whole" {
-  long = "a".repeat(2000)
-  var map = catalog([long, "b"])
-  expect map.containing(long[1..]).size == 1 and map.containing("a").size == 1
-  expect found_by_parsed(map, "{long[..1000]}*{long[..1000]}") == long
-  expect found_by_parsed(map, "{long[..1001]}*{long[..1000]}") == ""
-  expect map.remove(long) == 1
-  expect listed(map.containing("")) == "b"
 }
