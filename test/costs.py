@@ -1,11 +1,13 @@
 #!/usr/bin/env python3
-# Shows that a call costs little more in a large map than in a small one, and that memory is in
-# proportion to the keys. It goes by what `stet eval` counts, which is the same on every run, however
-# busy the machine is.
+# Shows that:
+# - `put`, `remove`, `get`, a narrow search and renaming a small family take at most twice the work
+#   in a map that's twenty times as large
+# - a rename takes little more work than finding, removing and putting its keys
+# - memory stays in proportion to the keys, as they come and go.
 
-import json
-import subprocess
 import sys
+
+from stet_eval import evaluate
 
 SMALL, LARGE = 500, 10_000
 
@@ -57,49 +59,40 @@ CALLS = {
 }
 
 
-def evaluate(line):
-    command = ["stet", "eval", "fragments.stet", "--cost", "--json", line]
-    report = subprocess.run(command, stdout=subprocess.PIPE, check=True).stdout
-    [case] = json.loads(report)["lines"][0]["cases"]
-    if case["ending"] != "finished":
-        sys.exit(f"{line} didn't finish: {case}")
-    return case
-
-
-def run(size, call):
-    """Fills a map and makes the call. Returns the call's result, and the work of both."""
-    case = evaluate(
+def fill_then(size, call):
+    """Fills a map and makes the call. The case has the call's result, and the work of both."""
+    [case] = evaluate(
         "var map = FragmentMap<u8, Int>.new(); "
         f'for n in 0..{size} {{ map.put("part-{{n.zero_pad(5)}}-steel", n) }}; {call}'
     )
-    return case["results"][-1], case["work"]
+    return case
 
 
-filling = {size: run(size, "map.size()")[1] for size in (SMALL, LARGE)}
+filling = {size: fill_then(size, "map.size()").work for size in (SMALL, LARGE)}
 
 
-def work_of(size, call):
-    result, work = run(size, call)
-    if result != CALLS[call]:
-        sys.exit(f"{call} returned {result} among {size} keys, and not {CALLS[call]}")
-    return work - filling[size]
+def work_of_call(size, call):
+    case = fill_then(size, call)
+    if case.result != CALLS[call]:
+        sys.exit(f"{call} returned {case.result} among {size} keys, and not {CALLS[call]}")
+    return case.work - filling[size]
 
 
 for call in CALLS:
-    small, large = work_of(SMALL, call), work_of(LARGE, call)
+    small, large = work_of_call(SMALL, call), work_of_call(LARGE, call)
     print(f"{call}: {small} units of work among {SMALL} keys, and {large} among {LARGE}")
     if not 0 < large <= MAX_GROWTH * small:
         sys.exit(f"{call} costs too much more in the large map")
 
 # A small family, and then every key.
 for old, new in (("part-0004", "old-0004"), ("", "old-")):
-    renaming = run(SMALL, f'map.rename("{old}", "{new}")')[1] - filling[SMALL]
-    by_hand = run(
+    renaming = fill_then(SMALL, f'map.rename("{old}", "{new}")').work - filling[SMALL]
+    by_hand = fill_then(
         SMALL,
         f'keys = map.starting_with("{old}").map(entry => entry.key.list()); for key in keys {{ '
         'value = map.remove(key) else panic("it was just found"); '
         f'map.put(concat(["{new}", key[{len(old)}..]]), value) }}; map.size()',
-    )[1] - filling[SMALL]
+    ).work - filling[SMALL]
     print(f'renaming "{old}" takes {renaming} units of work, and {by_hand} by hand')
     if not 0 < renaming <= MAX_RENAME_RATIO * by_hand:
         sys.exit("a rename costs too much more than finding, removing and putting its keys")
@@ -108,11 +101,11 @@ for old, new in (("part-0004", "old-0004"), ("", "old-")):
 for key_size in (20, 2000):
     count = 40_000 // key_size
     key = f"(turn * {count} + n).zero_pad(5).repeat({key_size // 5})"
-    peak = evaluate(
+    [case] = evaluate(
         "var map = FragmentMap<u8, Int>.new(); for turn in 0..5 { "
         f"for n in 0..{count} {{ map.put({key}, n) }}; "
         f"for n in 0..{count} {{ map.remove({key}) }} }}; map.size()"
-    )["peak_bytes"]
-    print(f"{count} keys of {key_size} symbols take {peak} bytes")
-    if not 0 < peak <= MAX_BYTES_PER_SYMBOL * count * key_size:
+    )
+    print(f"{count} keys of {key_size} symbols take {case.peak_bytes} bytes")
+    if not 0 < case.peak_bytes <= MAX_BYTES_PER_SYMBOL * count * key_size:
         sys.exit("that's too much memory")

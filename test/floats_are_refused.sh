@@ -1,54 +1,46 @@
 #!/bin/sh
-# Shows that a user's program doesn't compile if its map's symbols are or hold floats.
+# Shows that a user's program doesn't compile if its map's symbols are or hold floats, or if it makes
+# a blank for a float.
 set -eu
 
 mkdir -p tmp
 program=tmp/symbols.stet
 trap 'rm -f $program' EXIT
 
-# Checks a program that makes a map with this type of symbol and this type of value.
+# Checks a program that prints this expression.
 check() {
   cat > $program <<END
-import fragments { FragmentMap }
+import fragments
 
 pub data Reading<T> { at: Int, level: T }
 Reading is Ordered
 
-fn main() { Console.print("{FragmentMap<$1, $2>.new().size()}") }
+fn main() { Console.print("{$1}") }
 END
   stet check $program 2>&1
 }
 
 expect_accepted() {
-  report=$(check "$1" "$2") || { echo "FragmentMap<$1, $2> was refused: $report"; exit 1; }
+  report=$(check "$1") || { echo "$1 was refused: $report"; exit 1; }
 }
 
-expect_refused() {
-  if report=$(check "$1" Int); then echo "$1 was accepted as a symbol"; exit 1; fi
-  echo "$report" | grep -q 'unmet-trait: .*a float' ||
-    { echo "$1 was refused, but not for its float: $report"; exit 1; }
+# The expression is accepted with Int for its T, so it's the float that's refused.
+expect_floats_refused() {
+  expect_accepted "$(echo "$1" | sed s/T/Int/)"
+  for float in F32 F64; do
+    expression=$(echo "$1" | sed s/T/$float/)
+    if report=$(check "$expression"); then echo "$expression was accepted"; exit 1; fi
+    echo "$report" | grep -q 'unmet-trait: .*a float' ||
+      { echo "$expression was refused, but not for its float: $report"; exit 1; }
+  done
 }
 
-# Each shape is accepted with an Int in it, so it's the float that's refused.
-for shape in 'T' '(Int, T)' 'List<T>' 'Reading<T>'; do
-  expect_accepted "$(echo "$shape" | sed s/T/Int/)" Int
-  expect_refused "$(echo "$shape" | sed s/T/F32/)"
-  expect_refused "$(echo "$shape" | sed s/T/F64/)"
+for symbol in 'T' '(Int, T)' 'List<T>' 'Reading<T>'; do
+  expect_floats_refused "fragments.FragmentMap<$symbol, Int>.new().size()"
 done
 
-# Values are never compared, so they may be floats.
-expect_accepted u8 F64
-
 # A blank's range needs an order too, even with no map.
-check_blank() {
-  cat > $program <<END
-import fragments { Pattern }
+expect_floats_refused 'fragments.Pattern<T>.of_parts([:any_symbol]).matches([])'
 
-fn main() { Console.print("{Pattern<$1>.of_parts([:any_symbol]).matches([])}") }
-END
-  stet check $program 2>&1
-}
-
-report=$(check_blank Int) || { echo "a blank for an Int was refused: $report"; exit 1; }
-check_blank F64 | grep -q 'unmet-trait: .*a float' ||
-  { echo "a blank for a float wasn't refused"; exit 1; }
+# Values are never compared, so they may be floats.
+expect_accepted 'fragments.FragmentMap<u8, F64>.new().size()'

@@ -1,22 +1,16 @@
 #!/usr/bin/env python3
-# Shows that a long pattern, which may come from a stranger, adds to a call's work and doesn't
-# multiply it, except that one with blanks may multiply a key's length by its own. Like costs.py, it
-# goes by the work that `stet eval` counts.
+# Limits what a long pattern, which may come from a stranger, can cost. It shows that:
+# - a run of wildcards costs about what one does, and a range's width costs nothing
+# - a longer pattern adds to a search's work, and doesn't multiply the work for each key
+# - matching takes linear work, even on repetitive patterns and keys, and with blanks it grows no
+#   faster than the two lengths multiplied
+# - what a key costs grows no faster than the logarithm of a choice's length
+# - making a choice, or reading a repetitive text, takes about linear work.
 
 import itertools
-import json
-import subprocess
 import sys
 
-
-def run(line):
-    """Returns the result and the work of the line, for each combination of its `each`es, in order."""
-    command = ["stet", "eval", "fragments.stet", "--cost", "--json", "--for", "5m", line]
-    report = subprocess.run(command, stdout=subprocess.PIPE, check=True).stdout
-    [ran] = json.loads(report)["lines"]
-    if not ran["is_complete"] or {case["ending"] for case in ran["cases"]} != {"finished"}:
-        sys.exit(f"this didn't finish: {ran}")
-    return [(case["results"][-1], case["work"]) for case in ran["cases"]]
+from stet_eval import evaluate, work_of
 
 
 def each(choices):
@@ -48,14 +42,14 @@ def searches(size, patterns, reader=PARSED):
         "var map = FragmentMap<u8, Int>.new(); "
         f'for n in 0..{size} {{ map.put("aaba{{n.zero_pad(4)}}abaa", n) }}'
     )
-    [(_, filling)] = run(f"{fill}; map.size()")
+    [filling] = work_of(f"{fill}; map.size()")
     search = f"map.matching({reader.format(each(patterns))}).size"
-    return [work - filling for _, work in run(f"{fill}; {search}")]
+    return [work - filling for work in work_of(f"{fill}; {search}")]
 
 
-def check_a_run_of_wildcards():
-    one, many = searches(2000, ['"*".repeat(1)', '"*".repeat(1000)'])
-    print(f"one wildcard takes {one} units of work, and a run of 1,000 takes {many}")
+def check_a_run_of_wildcards(reader, after):
+    one, many = searches(2000, [f'"{after}" + "*".repeat({n})' for n in (1, 1000)], reader)
+    print(f'after "{after}", one wildcard takes {one} units, and a run of 1,000 takes {many}')
     if not 0 < many <= 2 * one:
         sys.exit("a run of wildcards costs too much more than one")
 
@@ -73,7 +67,7 @@ def check_long_patterns_among_many_keys():
 
 
 def check_a_long_piece_that_nearly_matches():
-    (_, short), (_, long) = run(
+    short, long = work_of(
         "n = each(20_000, 80_000); "
         'Pattern<u8>.parse("*" + "a".repeat(n / 2) + "b*", \'*\').matches("a".repeat(n))'
     )
@@ -88,7 +82,7 @@ def check_repetitive_patterns_on_repetitive_keys():
     for shape in shapes:
         # Words are compared one at a time, so a quadratic search shows at a small size.
         short, long = (
-            run(
+            work_of(
                 f"""part = {each(f'"{unit}"' for unit in units("ab"))}.repeat({times}); """
                 f'written = "{shape.format("{part}")}".bytes.map(byte => "{{byte}}"); '
                 'key = part.repeat(4).bytes.map(byte => "{byte}"); '
@@ -96,16 +90,9 @@ def check_repetitive_patterns_on_repetitive_keys():
             )
             for times in (200, 800)
         )
-        for unit, (_, less), (_, more) in zip(units("ab"), short, long):
+        for unit, less, more in zip(units("ab"), short, long):
             if not 0 < more <= 5 * less:
                 sys.exit(f"{shape} of {unit} takes {less} units, and {more} at four times the size")
-
-
-def check_a_run_of_wildcards_beside_a_blank():
-    one, many = searches(2000, ['"?" + "*".repeat(1)', '"?" + "*".repeat(1000)'], TYPED)
-    print(f"beside a blank, one wildcard takes {one} units, and a run of 1,000 takes {many}")
-    if not 0 < many <= 2 * one:
-        sys.exit("a run of wildcards beside a blank costs too much more than one")
 
 
 def check_blanks_cost_at_most_the_lengths_multiplied():
@@ -118,15 +105,15 @@ def check_blanks_cost_at_most_the_lengths_multiplied():
 
     def tries(times):
         texts = each(f'"*" + "{unit}".repeat({times}) + "{ending}"' for unit, ending in shapes)
-        return run(f'{TYPED.format(texts)}.matches("a".repeat({7 * times}))')
+        return evaluate(f'{TYPED.format(texts)}.matches("a".repeat({7 * times}))')
 
-    for (unit, ending), (_, less), (found, more) in zip(shapes, tries(30), tries(120)):
-        if (found == "true") != (ending == "*[a]") or not 0 < more <= 16 * less:
-            sys.exit(f"{unit} and {ending} take {less} units, then {more}, and return {found}")
+    for (unit, ending), short, long in zip(shapes, tries(30), tries(120)):
+        if (long.result == "true") != (ending == "*[a]") or not 0 < long.work <= 16 * short.work:
+            sys.exit(f"{unit} and {ending} give {short}, and {long} at four times the size")
 
 
 def check_a_wide_range():
-    (_, narrow), (_, wide) = run(
+    narrow, wide = work_of(
         "Pattern<Int>.of_parts([:wildcard, :one_of([:range(0, each(1, 1_000_000_000_000))])])"
         ".matches(List.filled(1000, 1))"
     )
@@ -135,15 +122,15 @@ def check_a_wide_range():
 
 
 def check_a_long_choice_among_many_codes():
-    (_, filling), (_, short), (found, long) = run(
+    filling, one, many = evaluate(
         "var map = FragmentMap<u8, Int>.new(); "
         'for n in 0..100_000 { map.put("BLT-M8-{n.zero_pad(5)}-SS", n) }; '
         'text = each("".repeat(1), "*[z]*".repeat(1), "*[" + "z".repeat(10_000) + "]*"); '
         f"map.matching({TYPED.format('text')}).size"
     )
-    short, long = short - filling, long - filling
+    short, long = one.work - filling.work, many.work - filling.work
     print(f"a choice of one z takes {short} units of work, and one of 10,000 takes {long}")
-    if found != "0" or not 0 < long <= 2 * short:
+    if many.result != "0" or not 0 < long <= 2 * short:
         sys.exit("a long choice costs too much more than a short one")
 
 
@@ -162,7 +149,7 @@ def check_a_choice_is_paid_for_once():
     ]
     for shape in shapes:
         # The last blank allows nothing, so the choice is tried on every symbol of every key.
-        cases = run(
+        work = work_of(
             "(is_outside, length, size, repeats) = "
             "(each(false, true), each(100, 10_000), each(100, 300), each(0, 1)); "
             "var map = FragmentMap<Int, Int>.new(); "
@@ -173,7 +160,7 @@ def check_a_choice_is_paid_for_once():
             "wanted = Pattern<Int>.of_parts([:wildcard, choice, :one_of([])]); "
             "var found = 0; for _ in 0..repeats { found += map.matching(wanted).size }; found"
         )
-        searching = differences([work for _, work in cases])
+        searching = differences(work)
         for_more_keys = differences(searching)
         for short, long in zip(for_more_keys[::2], for_more_keys[1::2]):
             if not 0 < long <= 2 * short:
@@ -182,13 +169,13 @@ def check_a_choice_is_paid_for_once():
 
 def check_a_choice_is_made_quickly():
     """Its members are sorted, which takes a little more than linear work, in whatever order."""
-    cases = run(
+    work = work_of(
         "(step, length) = (each(0, 1, -1, 7919), each(10_000, 40_000)); "
         "Pattern<Int>.of_parts([:one_of("
         "List<ChoiceMember<Int>>.filled_by(length, n => :symbol(n * step % 100_003))"
         ")]).matches([])"
     )
-    for (_, less), (_, more) in zip(cases[::2], cases[1::2]):
+    for less, more in zip(work[::2], work[1::2]):
         if not 0 < more <= 5 * less:
             sys.exit(f"making a choice takes {less} units, and {more} at four times the length")
 
@@ -204,18 +191,18 @@ def check_reading_is_linear():
 
     def readings(times):
         texts = each(f"`{a}` + `{unit}`.repeat({times}) + `{b}`" for a, unit, b in shapes)
-        return run(f'{TYPED.format(texts)}.matches("")')
+        return work_of(f'{TYPED.format(texts)}.matches("")')
 
-    for shape, (_, less), (_, more) in zip(shapes, readings(3000), readings(12_000)):
+    for shape, less, more in zip(shapes, readings(3000), readings(12_000)):
         if not 0 < more <= 5 * less:
             sys.exit(f"reading {shape} takes {less} units, and {more} at four times the size")
 
 
-check_a_run_of_wildcards()
+check_a_run_of_wildcards(PARSED, after="")
+check_a_run_of_wildcards(TYPED, after="?")
 check_long_patterns_among_many_keys()
 check_a_long_piece_that_nearly_matches()
 check_repetitive_patterns_on_repetitive_keys()
-check_a_run_of_wildcards_beside_a_blank()
 check_blanks_cost_at_most_the_lengths_multiplied()
 check_a_wide_range()
 check_a_long_choice_among_many_codes()
