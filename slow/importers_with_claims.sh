@@ -1,30 +1,16 @@
 #!/bin/sh
-# Shows that a project that imports the package can prove claims of its own about the map, with no
-# steps. That has the package's claims proved again, for the project's types.
+# Shows that a project that imports the package can prove claims of its own about each kind of
+# search, with no steps, for each type of symbol at the end of this file. That has the package's
+# claims proved again, for the project's types.
+#
+# Each is proved with --fresh, since an importer doesn't have our cache. With it, stet would also take
+# a project for an edit of the last one, and cut its search short.
 set -eu
-
-package=$(pwd)
-scratch=$(mktemp -d)
-trap 'rm -rf "$scratch"' EXIT
-
-# Proves a new project, whose main file comes from the input. The argument describes it.
-expect_proved() {
-  cat > "$scratch/main.stet"
-  rm -rf "$scratch/app"
-  cd "$scratch"
-  stet new app tool empty > /dev/null
-  cd app
-  report=$(stet add "$package" parts/fragments 2>&1) || { echo "$report"; exit 1; }
-  mv ../main.stet src/main.stet
-
-  # An importer doesn't have our cache. With it, stet would also take this project for an edit of the
-  # last one, and cut its search short.
-  report=$(stet prove --fresh 2>&1) || { echo "For $1: $report"; exit 1; }
-}
+. slow/helpers.sh
 
 # Takes a type of symbol, a type of value, a value and a search.
 expect_key_is_found() {
-  expect_proved "$4, from $1 to $2" <<END
+  expect_proved "$4, from $1 to $2" --fresh <<END
 import parts/fragments { FragmentMap }
 
 fn finds(edit map: FragmentMap<$1, $2>, key: [$1]) -> Bool {
@@ -43,7 +29,7 @@ END
 
 # Takes a type of symbol and a type of value, and relies on the answer of each call that a map has.
 expect_every_call_is_known() {
-  expect_proved "every call, from $1 to $2" <<END
+  expect_proved "every call, from $1 to $2" --fresh <<END
 import parts/fragments { FragmentMap, Marks, Pattern }
 
 type Symbol = $1
