@@ -130,7 +130,7 @@ pub fn FragmentMap.rename(edit self, old_beginning: [S], new_beginning: [S]) -> 
 
   if old_beginning == new_beginning { return 0 }
   rests = @rests_after(old_beginning)
-  prove @has_family_of(rests.size, old_beginning)
+  prove @has_family_of(rests.size, old_beginning)  // Each key of the family has one rest.
   for rest in rests {
     key = new_beginning + rest
     if not key.starts_with(old_beginning) and @has(key) { fail KeyTaken { key } }

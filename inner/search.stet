@@ -76,6 +76,8 @@ fn rarest_prefix<S: Ordered + Copy + Owned>(keys: Index<S>, wanted: Pattern<S>) 
   var fewest = keys.count(rarest)
   for at in first + 1..last {
     invariant is_a_piece(rarest, wanted) and fewest == keys.occurrences(rarest)
+
+    // No piece so far is rarer.
     invariant every i in 1..at {
       pieces[i].is_empty() or fewest <= keys.occurrences(:inside(pieces[i]))
     }
